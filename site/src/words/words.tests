@@ -1,0 +1,28 @@
+test "stems and their forms are words" {
+  word = each(
+    "sea",
+    "jellies",
+    "drifting",
+    "bobbed",
+    "divers",
+    "swam",
+    "swimmer",
+    "saltiest",
+    "calmly",
+    "omitted",
+  )
+  expect is_word(word)
+}
+
+test "misspellings, marks and scraps aren't" {
+  expect not is_word(each("", "at", "ad", "jellys", "swimmed", "bobed", "dive*", "tid", "zzz"))
+}
+
+test "the start of a word is known" {
+  expect begins_word("jel") and begins_word("jelly") and not begins_word("jelx")
+}
+
+test "the list is large, in order, and holds only letters that are in the swarm" {
+  expect all.size > 20_000 and all.is_sorted()
+  expect all.all(word => word.bytes.all(letter => letter is 'a'..='p' | 'r'..='z'))
+}
