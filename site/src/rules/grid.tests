@@ -1,4 +1,4 @@
-fn cells(places: [(Lane, Row)]) -> List<Cell> { places.map(((lane, row)) => Cell { lane, row }) }
+import ./sample_bays { cells }
 
 fn neighbors(cell: Cell) -> List<Cell> {
   var found = List<Cell>()
