@@ -3,6 +3,7 @@
 import ./current { Screen }
 import ./grid { Cell, Lane, lane_count, lane_depth }
 import ./jelly { Drifter, Jelly, spelling }
+import ../words/words
 
 pub type Bay {
   pub readonly arrived: Int,
@@ -89,4 +90,60 @@ fn Bay.land_next(edit self, lane: Lane) {
   proved require not @drifting.is_empty() and not @is_blocked(lane)
 
   @piles[lane].push(@drifting.remove(0))
+}
+
+// Why some cells can't be lifted.
+pub type Flaw = broken_chain | too_short | not_a_word
+
+pub fn Bay.jellies_at(self, cells: [Cell]) -> List<Jelly> {
+  require cells.all(cell => @has_jelly(cell))
+
+  cells.map(cell => @piles[cell.lane][cell.row])
+}
+
+fn Bay.spells_word(self, cells: [Cell]) -> Bool {
+  words.is_word(spelling(cells.filter_map(cell => @jelly_at(cell))))
+}
+
+pub fn Bay.flaw(self, cells: [Cell]) -> Flaw? {
+  claim (result is none) == @can_lift(cells)
+
+  if not grid.is_chain(cells) or not cells.all(cell => @has_jelly(cell)) { return :broken_chain }
+  if cells.size < words.shortest { return :too_short }
+  if not @spells_word(cells) { return :not_a_word }
+  none
+}
+
+// Only jellyfish that touch in an unbroken chain can form a word, and each is used once.
+pub spec fn Bay.can_lift(self, cells: [Cell]) -> Bool {
+  cells.size >= 3
+    and grid.is_unbroken(cells)
+    and grid.has_no_repeats(cells)
+    and cells.all(cell => @has_jelly(cell))
+    and @spells_word(cells)
+}
+
+// Lifts a word away. The water presses what's left of each pile back against its screen.
+pub fn Bay.lift(edit self, cells: [Cell]) fails Flaw {
+  claim succeeds == (old self).can_lift(cells)
+  claim if fails { identical(self, old self) }
+  claim if succeeds { @rescued == old @rescued + (old self).jellies_at(cells) }
+  claim @arrived == old @arrived and @drifting == old @drifting and @is_shut == old @is_shut
+
+  // Each pile loses just the cells that were traced in it.
+  claim if succeeds {
+    every lane in 0..lane_count {
+      @piles[lane].size == old @piles[lane].size - cells.count(cell => cell.lane == lane)
+    }
+  }
+
+  if @flaw(cells) is some(flaw) { fail flaw }
+  word = @jellies_at(cells)
+  for i, cell in cells { @rescue(cell.lane, word[i]) }
+}
+
+// The jellyfish is looked for afresh, since its pile may have settled.
+fn Bay.rescue(edit self, lane: Lane, jelly: Jelly) {
+  row = @piles[lane].find(jelly) else panic("a traced jellyfish has left its pile")
+  @rescued.push(@piles[lane].remove(row))
 }

@@ -1,4 +1,4 @@
-import ./sample_bays { bay_with, pile_letters }
+import ./sample_bays { bay_with, cells, pile_letters }
 
 test "a wave spreads over an empty intake" {
   var bay = bay_with([], drifting: [('a', 50), ('b', 500), ('c', 950)])
@@ -33,4 +33,38 @@ test "jellyfish go on drifting once no screen draws" {
   bay.restart_pumps()
   bay.surge()
   expect pile_letters(bay)[8] == "b" and bay.drifting.is_empty()
+}
+
+test "a word is lifted in the order it was traced, and the piles settle" {
+  var bay = bay_with(["xtz", "ai", "wd", "ye"])
+  bay.lift(cells([(0, 1), (1, 1), (2, 1), (3, 1)]))
+  expect spelling(bay.rescued) == "tide"
+  expect pile_letters(bay)[..4] == ["xz", "a", "w", "y"]
+  expect (bay.arrived, bay.stuck(), bay.rescued.size) == (9, 5, 4)
+}
+
+test "a word may take several jellyfish from one pile" {
+  var bay = bay_with(["xeelz"])
+  bay.lift(cells([(0, 3), (0, 2), (0, 1)]))
+  expect spelling(bay.rescued) == "lee" and pile_letters(bay)[0] == "xz"
+}
+
+test "anything else is refused, with the reason" {
+  var bay = bay_with(["d", "a", "m", "", "p"], drifting: [('e', 400)])
+  expect bay.lift(cells([(0, 0), (1, 0), (0, 0)])) fails :broken_chain
+  expect bay.lift(cells([(0, 0), (1, 0), (2, 0), (4, 0)])) fails :broken_chain
+  expect bay.lift(cells([(0, 0), (1, 0), (2, 0), (3, 0)])) fails :broken_chain
+  expect bay.lift(cells([(1, 0), (2, 0)])) fails :too_short
+  expect bay.lift([]) fails :too_short
+  expect bay.rescued.is_empty()
+
+  var other = bay_with(["d", "m", "a"])
+  expect other.lift(cells([(0, 0), (1, 0), (2, 0)])) fails :not_a_word
+}
+
+test "lifting from a blocked screen lets it draw again" {
+  var bay = bay_with(["seaxxx"])
+  expect bay.draw(0) == 0
+  bay.lift(cells([(0, 0), (0, 1), (0, 2)]))
+  expect bay.draw(0) == 27
 }
