@@ -1,0 +1,136 @@
+// One night's shift: the waves that are still to come, the words lifted, and the town's patience.
+import ./bay { Bay, Flaw }
+import ./grid { Cell, Lane, lane_count }
+import ./jelly { Drifter, Jelly, spelling }
+import ./swarm { Swarm }
+
+pub const full_patience = 12
+pub const points_for_patience = 25
+pub const hints_a_night = 3
+
+pub type Patience = Int where 0 <= it <= full_patience
+
+// Lifting a word or waiting lets the next wave in. The other moves take no time.
+pub type Move = lift(cells: List<Cell>) | wait | switch_pump(lane: Lane) | spend_hint
+
+pub type Ending = dawn | blackout
+
+pub data Haul { word: Text, points: Int, is_golden: Bool }
+
+// Longer words are worth much more, and a golden jellyfish doubles a word.
+pub fn haul_of(jellies: [Jelly]) -> Haul {
+  is_golden = jellies.any(jelly => jelly.is_golden)
+  points = 10 * jellies.size * (jellies.size - 2)
+  Haul { word: spelling(jellies), points: if is_golden { 2 * points } else { points }, is_golden }
+}
+
+// Each letter after the fourth wins back some of the town's patience.
+pub fn goodwill(letters: Size) -> Size { max(letters - 4, 0) }
+
+// Each pump lights one district, which is dark whenever that pump draws no water.
+pub fn dark_districts(bay: Bay) -> Int {
+  claim result == range_list(0, lane_count).count(lane => bay.is_shut[lane] or bay.is_blocked(lane))
+
+  var dark = 0
+  for lane in 0..lane_count {
+    if bay.draw(lane) == 0 { dark += 1 }
+  }
+
+  dark
+}
+
+pub type Night {
+  pub readonly bay: Bay,
+  pub readonly waves_landed: Size = 0,
+  pub readonly patience: Patience = full_patience,
+  pub readonly hauls: List<Haul> = [],
+  pub readonly hints_left: Size = hints_a_night,
+  waves: List<List<Drifter>>,
+}
+
+pub fn Night.new(swarm: Swarm) -> Night {
+  var bay = Bay()
+  for drifter in swarm.opening { bay.admit(drifter) }
+  bay.surge()
+  Night.resuming(bay, swarm.waves)
+}
+
+// A night that begins with the bay as it is.
+pub fn Night.resuming(take bay: Bay, take waves: List<List<Drifter>>) -> Night {
+  admit_wave(edit bay, waves, 0)
+  Night { bay, waves }
+}
+
+fn admit_wave(edit bay: Bay, waves: [List<Drifter>], number: Int) {
+  claim bay.piles == old bay.piles and bay.rescued == old bay.rescued
+  claim bay.is_shut == old bay.is_shut
+
+  wave = waves.get(number) else return
+  for drifter in wave { bay.admit(drifter) }
+}
+
+pub fn Night.ending(self) -> Ending? {
+  if @patience == 0 { :blackout } else if @waves_landed >= @waves.size { :dawn } else { none }
+}
+
+pub fn Night.dawn_bonus(self) -> Int {
+  if @ending() == :dawn { @patience * points_for_patience } else { 0 }
+}
+
+pub fn Night.score(self) -> Int { @hauls.sum(haul => haul.points) + @dawn_bonus() }
+
+// Returns false if the move isn't allowed.
+pub fn Night.play(edit self, move: Move) -> Bool {
+  claim if not result { identical(self, old self) }
+  claim result
+    == ((old self).ending() is none and match move {
+      :lift(cells) => (old self).bay.can_lift(cells)
+      :spend_hint => old @hints_left > 0
+      :wait | :switch_pump(_) => true
+    })
+
+  // A jellyfish is rescued by a word, and in no other way.
+  claim match move {
+    :lift(cells) if result => @bay.rescued == old @bay.rescued + (old self).bay.jellies_at(cells)
+    else => @bay.rescued == old @bay.rescued
+  }
+
+  // Trying out the pumps costs nothing until a wave comes.
+  claim if @waves_landed == old @waves_landed { @patience == old @patience }
+
+  if @ending() is not none { return false }
+  match move {
+    :lift(cells) => {
+      if @bay.flaw(cells) is not none { return false }
+      @hauls.push(haul_of(@bay.jellies_at(cells)))
+      @bay.lift(cells) catch _ { panic("a word with no flaw was refused") }
+      @land_wave(goodwill(cells.size))
+    }
+    :wait => @land_wave(0)
+    :switch_pump(lane) => @bay.switch_pump(lane)
+    :spend_hint if @hints_left > 0 => @hints_left -= 1
+    :spend_hint => return false
+  }
+
+  true
+}
+
+fn Night.land_wave(edit self, earned: Size) {
+  // Each dark district costs one point of patience.
+  claim @patience == (old @patience + earned - dark_districts(old @bay)).clamp(0, full_patience)
+
+  // A town whose lights are all on never loses patience.
+  claim if every lane in 0..lane_count { (old self).bay.draw(lane) > 0 } {
+    @patience >= old @patience
+  }
+
+  // A pump is only ever shut briefly.
+  claim every lane in 0..lane_count { not @bay.is_shut[lane] }
+  claim @waves_landed == old @waves_landed + 1 and @bay.rescued == old @bay.rescued
+
+  @patience = (@patience + earned - dark_districts(@bay)).clamp(0, full_patience)
+  @bay.surge()
+  @bay.restart_pumps()
+  @waves_landed += 1
+  if @ending() is none { admit_wave(edit @bay, @waves, @waves_landed) }
+}

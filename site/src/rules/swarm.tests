@@ -1,0 +1,17 @@
+test "waves grow evenly through the night" {
+  expect deal(:neap, 1).waves.map(wave => wave.size)
+    == [3].repeat(8) + [4].repeat(8) + [5].repeat(8)
+  sizes = deal(:spring, 1).waves.map(wave => wave.size)
+  expect sizes == [4].repeat(6) + [5].repeat(6) + [6].repeat(6) + [7].repeat(6)
+}
+
+test "a seed always deals the same swarm, and the next seed another" (tide: Tide) {
+  expect deal(tide, 41) == deal(tide, 41) and deal(tide, 41) != deal(tide, 42)
+}
+
+test "no four waves in a row come without a vowel" (tide: Tide, seed: Seed) {
+  waves = deal(tide, seed).waves
+  for first in 0..=wave_count - 4 {
+    expect waves[first..first + 4].flatten().any(drifter => "aeiou".has(drifter.letter))
+  }
+}
