@@ -10,9 +10,9 @@ fn whole_pile(lane: Lane, size: Int) -> Move { :lift(range(size).map(row => Cell
 
 fn range(size: Int) -> List<Int> { List.filled_by(size, i => i) }
 
-test "a night opens with thirty on the screens and a wave in the bay" {
+test "a night opens with 36 on the screens and a wave in the bay" {
   night = Night(swarm.deal(:neap, 7))
-  expect (night.bay.arrived, night.bay.stuck(), night.bay.drifting.size) == (33, 30, 3)
+  expect (night.bay.arrived, night.bay.stuck(), night.bay.drifting.size) == (39, 36, 3)
   expect (night.patience, night.score(), night.ending()) == (12, 0, none)
 }
 

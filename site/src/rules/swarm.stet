@@ -5,15 +5,15 @@ import ./current { bay_width }
 import ./jelly { Drifter, Letter }
 
 pub const wave_count = 24
-const opening_size = 30
 const golden_odds = 14
 
 // Waves grow steadily through the night, from `first_wave` jellyfish to `last_wave`.
 // Without an interval, each one waits for the player.
-pub table Tide | title: Str    | first_wave: Int | last_wave: Int | wave_interval: Duration? {
-  neap         | "Neap tide"   | 3               | 5              | none
-  spring       | "Spring tide" | 4               | 7              | none
-  storm        | "Storm"       | 3               | 5              | 15s
+pub table Tide | title: Str | opening: Int | first_wave: Int | last_wave: Int
+    | interval: Duration? {
+  neap   | "Neap tide"   | 36 | 3 | 5 | none
+  spring | "Spring tide" | 30 | 4 | 7 | none
+  storm  | "Storm"       | 36 | 3 | 5 | 15s
 }
 
 pub type Seed = Int where 0 <= it <= 999_999_999
@@ -66,7 +66,7 @@ fn Tide.wave_size(self, wave: Int) -> Int {
 
 pub fn deal(tide: Tide, seed: Seed) -> Swarm {
   var dealer = Dealer { rng: random.stream(seed, Int(tide)) }
-  opening = dealer.wave(opening_size)
+  opening = dealer.wave(tide.opening)
   var waves = List<List<Drifter>>()
   for wave in 0..wave_count { waves.push(dealer.wave(tide.wave_size(wave))) }
   Swarm { opening, waves }
