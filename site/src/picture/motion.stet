@@ -1,0 +1,45 @@
+// The picture's memory from frame to frame. The rules move a jellyfish in an instant, and its
+// sprite swims after it. Nothing here affects the game.
+import ./layout { Layout, Point, horizon_y, mix, place_in }
+import ../rules/jelly { Jelly }
+import ../rules/night { Night }
+import ../rules/swarm { wave_count }
+
+pub data Sprite { jelly: Jelly, at: Point, size: F64 }
+
+pub type Motion {
+  pub readonly sprites: Map<Int, Sprite> = Map(),
+  pub readonly time: F64 = 0.0,
+  // This runs from 0 at dusk to 1 at dawn.
+  pub readonly hour: F64 = 0.0,
+}
+
+pub fn Motion.new() -> Motion { Motion {} }
+
+// Closes part of the gap to a target, by the same amount each second at any frame rate.
+fn ease(value: F64, target: F64, rate: F64, seconds: F64) -> F64 {
+  mix(value, target, 1.0 - (-rate * seconds).exp())
+}
+
+pub fn Motion.advance(edit self, night: Night, layout: Layout, seconds: F64) {
+  @time += seconds
+  @hour = ease(@hour, F64(night.waves_landed) / F64(wave_count), 1.5, seconds)
+
+  for i, place in layout.drift_places(night.bay.drifting) {
+    @swim(night.bay.drifting[i], place, 0.86, seconds)
+  }
+
+  for lane, pile in night.bay.piles {
+    for row, jelly in pile { @swim(jelly, place_in(lane, row), 1.0, seconds) }
+  }
+}
+
+// A new jellyfish comes in from the horizon. It crosses faster than it descends, so it finds its
+// lane before it reaches the pile.
+fn Motion.swim(edit self, jelly: Jelly, target: Point, size: F64, seconds: F64) {
+  far_off = Sprite { jelly, at: Point { x: target.x, y: horizon_y + 12.0 }, size: 0.0 }
+  edit sprite = @sprites.get_or_insert(jelly.id, far_off)
+  sprite.at.x = ease(sprite.at.x, target.x, 7.0, seconds)
+  sprite.at.y = ease(sprite.at.y, target.y, 4.0, seconds)
+  sprite.size = ease(sprite.size, size, 3.5, seconds)
+}
