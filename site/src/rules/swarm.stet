@@ -34,13 +34,15 @@ fn Bag.pull(edit self, edit rng: Rng) -> u8 {
   @left.pop() else panic("the bag has no contents")
 }
 
+// The awkward consonants are held back from the opening, so that there are words to begin with.
+const easy_consonants = "bccdddfgghhllllmmnnnnppprrrrrssssstttttw"
+const consonants = "bbbcccdddddffggghhhhjkkllllllmmmnnnnnnnppprrrrrrrrsssssssssttttttttvwwxyyz"
+
 type Dealer {
   rng: Rng,
   kinds: Bag = Bag { contents: "vvvccccc" },
   vowels: Bag = Bag { contents: "aaaaaaeeeeeeeeiiiiioooouu" },
-  consonants: Bag = Bag {
-    contents: "bbbcccdddddffggghhhhjkkllllllmmmnnnnnnnppprrrrrrrrsssssssssttttttttvwwxyyz",
-  },
+  consonants: Bag = Bag { contents: easy_consonants },
 }
 
 fn Dealer.letter(edit self) -> Letter {
@@ -67,6 +69,7 @@ fn Tide.wave_size(self, wave: Int) -> Int {
 pub fn deal(tide: Tide, seed: Seed) -> Swarm {
   var dealer = Dealer { rng: random.stream(seed, Int(tide)) }
   opening = dealer.wave(tide.opening)
+  dealer.consonants = Bag { contents: consonants }
   var waves = List<List<Drifter>>()
   for wave in 0..wave_count { waves.push(dealer.wave(tide.wave_size(wave))) }
   Swarm { opening, waves }
