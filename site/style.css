@@ -3,6 +3,10 @@
 @palette { color: #3fc3e8 }
 
 :root {
+  --line: #22334d;
+  --lamp: #ffd77a;
+  --mint: #8cf5c8;
+  --alarm: #ff9d8a;
   --radius: 12px;
   --font-sans: ui-rounded, "Avenir Next", "Segoe UI", system-ui, sans-serif;
   --font-heading: "Iowan Old Style", "Palatino Linotype", Georgia, serif;
@@ -14,6 +18,7 @@ body {
 
 .game {
   display: grid;
+  grid-template-rows: minmax(0, 1fr) auto;
   height: 100dvh;
 }
 
@@ -27,4 +32,7 @@ body {
   inset: 0;
   width: 100%;
   height: 100%;
+  touch-action: none;
+  user-select: none;
+  cursor: pointer;
 }

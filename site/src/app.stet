@@ -1,7 +1,9 @@
 import ./views/stage { Stage }
+import ./views/word_bar { WordBar }
 
 view Page() {
   <main class="game dark">
     <Stage/>
+    <WordBar/>
   </main>
 }

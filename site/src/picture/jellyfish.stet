@@ -9,6 +9,8 @@ pub table Coat | light: Int | body: Int | rim: Int {
   consonant    | 0xd3f6ff   | 0x6fcdf2  | 0x3d86d6
   vowel        | 0xffe3ef   | 0xff9cc4  | 0xdb5aa4
   golden       | 0xfff8d0   | 0xffd34f  | 0xe8921e
+  traced       | 0xffffff   | 0xf2f6ff  | 0xaab9d8
+  in_word      | 0xf0fff8   | 0x8cf5c8  | 0x2fbf8f
 }
 
 pub fn coat_of(jelly: Jelly) -> Coat {
@@ -46,7 +48,7 @@ pub fn draw_trail(pen: Pen, coat: Coat, beat: F64) {
   outline(pen, color(coat.body).css(0.65), 2.2)
 }
 
-pub fn draw_bell(pen: Pen, jelly: Jelly, coat: Coat, beat: F64) {
+pub fn draw_bell(pen: Pen, coat: Coat, beat: F64) {
   shine = pen.create_radial_gradient(-5, -12, 2, 0, -2, radius + 4.0)
   shine.add_color_stop(0, color(coat.light).css())
   shine.add_color_stop(0.62, color(coat.body).css())
@@ -59,6 +61,9 @@ pub fn draw_bell(pen: Pen, jelly: Jelly, coat: Coat, beat: F64) {
   pen.begin_path()
   pen.arc(0, -1, radius - 6.0, 1.14 * pi, 1.34 * pi)
   outline(pen, "rgb(255 255 255 / 0.75)", 2.5)
+}
+
+pub fn draw_letter(pen: Pen, jelly: Jelly) {
   write(pen, jelly.capital(), Point { x: 0.0, y: -2.0 }, 29, "#0b1c38")
 }
 

@@ -1,8 +1,8 @@
 // The picture's memory from frame to frame. The rules move a jellyfish in an instant, and its
 // sprite swims after it. Nothing here affects the game.
-import ./layout { Layout, Point, horizon_y, mix, place_in }
+import ./facts { Facts }
+import ./layout { Point, horizon_y, mix, place_in }
 import ../rules/jelly { Jelly }
-import ../rules/night { Night }
 import ../rules/swarm { wave_count }
 
 pub data Sprite { jelly: Jelly, at: Point, size: F64 }
@@ -21,17 +21,20 @@ fn ease(value: F64, target: F64, rate: F64, seconds: F64) -> F64 {
   mix(value, target, 1.0 - (-rate * seconds).exp())
 }
 
-pub fn Motion.advance(edit self, night: Night, layout: Layout, seconds: F64) {
+pub fn Motion.advance(edit self, facts: Facts, seconds: F64) {
+  night = facts.night
   @time += seconds
   @hour = ease(@hour, F64(night.waves_landed) / F64(wave_count), 1.5, seconds)
 
-  for i, place in layout.drift_places(night.bay.drifting) {
+  for i, place in facts.layout.drift_places(night.bay.drifting) {
     @swim(night.bay.drifting[i], place, 0.86, seconds)
   }
 
   for lane, pile in night.bay.piles {
     for row, jelly in pile { @swim(jelly, place_in(lane, row), 1.0, seconds) }
   }
+
+  @sprites.retain((_, sprite) => not night.bay.rescued.has(sprite.jelly))
 }
 
 // A new jellyfish comes in from the horizon. It crosses faster than it descends, so it finds its

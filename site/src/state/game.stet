@@ -1,5 +1,27 @@
-// The night that's being played.
-import ../rules/night { Night }
-import ../rules/swarm
+// The night that's being played. It's saved at each move, and is the same in every tab.
+import storage
+import time
+import ../rules/night { Move }
+import ../rules/shift { Shift }
+import ../rules/swarm { Seed }
+import ./selection
 
-pub var night = Night(swarm.deal(:neap, 1))
+var first_shift = Shift { tide: :neap, seed: todays_seed() }
+
+live saved = storage.slot("shift", @first_shift, on.outside_change: selection.clear())
+pub live shift = @saved.value
+pub live night = @shift.replay()
+
+// Everyone who plays on the same day, by UTC, gets the same swarm.
+pub fn todays_seed() -> Seed {
+  today = time.date(Clock.now())
+  10_000 * Int(today.year) + 100 * Int(today.month) + Int(today.day)
+}
+
+// Returns false if the rules refuse the move.
+pub fn play(move: Move) -> Bool {
+  var trial = copy @night
+  if not trial.play(move) { return false }
+  @saved.set(Shift { ..@shift, moves: @shift.moves + [move] })
+  true
+}

@@ -1,11 +1,21 @@
 // The canvas, and the loop that paints it.
 import browser
-import ../picture/layout { Layout }
+import ../picture/facts { Facts }
+import ../picture/layout { Layout, Point }
 import ../picture/motion { Motion }
 import ../picture/scene
 import ../state/game
+import ../state/gesture
+import ../state/selection
 
 var layout = Layout { width: 800.0, height: 700.0 }
+
+live facts = Facts {
+  layout: @layout,
+  night: game.night,
+  traced: selection.jellies,
+  is_word: selection.haul is not none,
+}
 
 fn animate(canvas: HTMLCanvasElement) {
   pen = canvas.get_context("2d") else return
@@ -14,8 +24,8 @@ fn animate(canvas: HTMLCanvasElement) {
   loop {
     now = await Window.next_frame()
     pixel_ratio = fit(canvas)
-    motion.advance(game.night, @layout, (now - last_frame) / 1000.0)
-    scene.draw(pen, @layout, pixel_ratio, motion)
+    motion.advance(@facts, (now - last_frame) / 1000.0)
+    scene.draw(pen, pixel_ratio, @facts, motion)
     last_frame = now
   }
 }
@@ -34,8 +44,21 @@ fn fit(canvas: HTMLCanvasElement) -> F64 {
   pixel_ratio
 }
 
+fn point_of(event: PointerEvent) -> Point {
+  Layout { width: event.width, height: event.height }.from_pixels(Point { x: event.x, y: event.y })
+}
+
 pub view Stage() {
   <div class="stage">
-    <canvas id="bay" role="img" aria-label="The bay" on.mount={await animate(element)}></canvas>
+    <canvas
+      id="bay"
+      role="img"
+      aria-label="The bay"
+      on.mount={await animate(element)}
+      on.pointerdown={if event.button == 0 { gesture.begin(event.id, point_of(event)) }}
+      on.pointermove={gesture.move(event.id, point_of(event))}
+      on.pointerup={gesture.end(event.id)}
+      on.pointercancel={gesture.cancel(event.id)}
+    ></canvas>
   </div>
 }

@@ -1,0 +1,6 @@
+import ./layout { Layout }
+import ../rules/jelly { Jelly }
+import ../rules/night { Night }
+
+// All that the picture is told about the game.
+pub data Facts { layout: Layout, night: Night, traced: List<Jelly>, is_word: Bool }

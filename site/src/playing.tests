@@ -1,0 +1,71 @@
+// Helpers for page tests. The test clock's date deals this neap tide, where a capital is golden.
+// Each pile is spelled from its screen outward, and C, G and X are drifting, in that order.
+//
+//     lane  0      1     2     3      4     5    6    7     8
+//           Ridrg  ooel  Wasn  lieem  rsdT  ina  Pus  hftp  eace
+import test_tabs { BrowserTab, TestColor, css, open_blank_tab, wait }
+import ./picture/layout { Layout, Point, place_in }
+
+pub const face: List<(Int, Int)> = [(7, 1), (8, 1), (8, 2), (8, 3)]
+pub const oasis: List<(Int, Int)> = [(1, 1), (2, 1), (2, 2), (3, 1), (4, 1)]
+
+// Frames are few, since each one is painted in software.
+pub fn open_game() -> BrowserTab {
+  tab = open_blank_tab()
+  tab.set_frame_rate(2)
+  tab.visit("/")
+  wait(1s)
+  tab
+}
+
+pub fn canvas() -> Text { css("canvas") }
+
+pub fn layout_of(tab: BrowserTab) -> Layout {
+  box = tab.bounding_box(canvas())
+  Layout { width: box.width, height: box.height }
+}
+
+pub fn pixel_of(tab: BrowserTab, place: (Int, Int)) -> Point {
+  layout_of(tab).to_pixels(place_in(place.0, place.1))
+}
+
+pub fn point_to(tab: BrowserTab, place: (Int, Int)) {
+  pixel = pixel_of(tab, place)
+  tab.point_at(canvas(), pixel.x, pixel.y)
+}
+
+// Presses on the first place and drags through the rest, without letting go.
+pub fn hold(tab: BrowserTab, places: [(Int, Int)]) {
+  point_to(tab, places[0])
+  tab.pointer_down()
+  for place in places[1..] { point_to(tab, place) }
+}
+
+pub fn drag(tab: BrowserTab, places: [(Int, Int)]) {
+  hold(tab, places)
+  tab.pointer_up()
+}
+
+pub fn tap(tab: BrowserTab, places: [(Int, Int)]) {
+  for place in places { drag(tab, [place]) }
+}
+
+pub fn readout(tab: BrowserTab) -> Text { tab.texts(css(".readout")).join("") }
+
+pub fn color_at(tab: BrowserTab, point: Point) -> TestColor {
+  pixel = layout_of(tab).to_pixels(point)
+  tab.color_at(canvas(), pixel.x, pixel.y)
+}
+
+// What's painted at a place, judged by the color just above where its letter would be.
+pub fn painted(tab: BrowserTab, place: (Int, Int)) -> Text {
+  center = place_in(place.0, place.1)
+  TestColor { r, g, b, a: _ } = color_at(tab, Point { x: center.x + 14.0, y: center.y - 14.0 })
+  if max(r, max(g, b)) < 200 { return "water" }
+  if min(r, min(g, b)) > 205 { return "traced" }
+  if r > 220 {
+    return if b > 150 { "vowel" } else { "golden" }
+  }
+
+  if b > g { "consonant" } else { "word" }
+}

@@ -1,0 +1,23 @@
+import ./sample_bays { cells }
+
+fn along_the_screens() -> Trace {
+  Trace.of(cells([(0, 0), (1, 0), (2, 0), (3, 0)])) else panic("that's a chain")
+}
+
+test "a press adds a neighbor, goes back to a link, or begins again" {
+  var trace = along_the_screens()
+  trace.press(Cell { lane: 3, row: 1 })
+  expect trace.cells.size == 5
+  trace.press(Cell { lane: 1, row: 0 })
+  expect trace.cells == cells([(0, 0), (1, 0)])
+  trace.press(Cell { lane: 7, row: 2 })
+  expect trace.cells == cells([(7, 2)])
+}
+
+test "a slide goes back one step, and ignores older links and far cells" {
+  var trace = along_the_screens()
+  for cell in cells([(1, 0), (3, 0), (7, 2)]) { trace.slide_to(cell) }
+  expect trace == along_the_screens()
+  trace.slide_to(Cell { lane: 2, row: 0 })
+  expect trace.cells == cells([(0, 0), (1, 0), (2, 0)])
+}
