@@ -3,6 +3,9 @@
 @palette { color: #3fc3e8 }
 
 :root {
+  --background: #0b1424;
+  --card: #111d33;
+  --popover: #111d33;
   --line: #22334d;
   --lamp: #ffd77a;
   --mint: #8cf5c8;

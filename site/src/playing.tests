@@ -69,3 +69,7 @@ pub fn painted(tab: BrowserTab, place: (Int, Int)) -> Text {
 
   if b > g { "consonant" } else { "word" }
 }
+
+pub fn piles(tab: BrowserTab) -> List<Text> { tab.texts(css(".piles li")) }
+
+pub fn landings(tab: BrowserTab) -> List<Text> { tab.texts(css(".landings li")) }

@@ -67,6 +67,18 @@ pub fn draw_letter(pen: Pen, jelly: Jelly) {
   write(pen, jelly.capital(), Point { x: 0.0, y: -2.0 }, 29, "#0b1c38")
 }
 
+// The place where a jellyfish will land.
+pub fn draw_outline(pen: Pen, jelly: Jelly) {
+  body = color(coat_of(jelly).body)
+  pen.scale(0.9, 0.9)
+  pen.set_line_dash([4.0, 5.0])
+  trace_bell(pen, 0.0)
+  pen.fill_style = "rgb(7 28 52 / 0.7)"
+  pen.fill()
+  outline(pen, body.css(0.9), 1.8)
+  write(pen, jelly.capital(), Point { x: 0.0, y: -2.0 }, 27, body.css(0.9))
+}
+
 // A dome with a scalloped skirt. It swims by squeezing.
 fn trace_bell(pen: Pen, squeeze: F64) {
   half = radius * (1.0 + squeeze)

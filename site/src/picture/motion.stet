@@ -2,6 +2,7 @@
 // sprite swims after it. Nothing here affects the game.
 import ./facts { Facts }
 import ./layout { Point, horizon_y, mix, place_in }
+import ../rules/grid { lane_count }
 import ../rules/jelly { Jelly }
 import ../rules/swarm { wave_count }
 
@@ -12,6 +13,9 @@ pub type Motion {
   pub readonly time: F64 = 0.0,
   // This runs from 0 at dusk to 1 at dawn.
   pub readonly hour: F64 = 0.0,
+  // Each screen's part of the water, and how far that water has moved.
+  pub readonly shares: List<F64> = List.filled(lane_count, 0.0),
+  pub readonly flow: F64 = 0.0,
 }
 
 pub fn Motion.new() -> Motion { Motion {} }
@@ -22,10 +26,23 @@ fn ease(value: F64, target: F64, rate: F64, seconds: F64) -> F64 {
 }
 
 pub fn Motion.advance(edit self, facts: Facts, seconds: F64) {
-  night = facts.night
   @time += seconds
-  @hour = ease(@hour, F64(night.waves_landed) / F64(wave_count), 1.5, seconds)
+  @hour = ease(@hour, F64(facts.night.waves_landed) / F64(wave_count), 1.5, seconds)
+  @move_water(facts.forecast.draws, seconds)
+  @move_jellyfish(facts, seconds)
+}
 
+fn Motion.move_water(edit self, draws: [Size], seconds: F64) {
+  total = F64(max(draws.sum(), 1))
+  for lane, draw in draws {
+    @shares[lane] = ease(@shares[lane], F64(draw) / total, 6.0, seconds)
+  }
+
+  @flow += seconds * @shares.sum()
+}
+
+fn Motion.move_jellyfish(edit self, facts: Facts, seconds: F64) {
+  night = facts.night
   for i, place in facts.layout.drift_places(night.bay.drifting) {
     @swim(night.bay.drifting[i], place, 0.86, seconds)
   }

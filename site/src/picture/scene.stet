@@ -7,6 +7,7 @@ import ./motion { Motion }
 import ./quays
 import ./sea
 import ./shoal
+import ./streams
 
 pub fn draw(pen: Pen, pixel_ratio: F64, facts: Facts, motion: Motion) {
   layout = facts.layout
@@ -17,6 +18,8 @@ pub fn draw(pen: Pen, pixel_ratio: F64, facts: Facts, motion: Motion) {
   pen.line_join = :round
 
   sea.draw(pen, layout, motion.hour, motion.time)
+  streams.draw(pen, facts, motion)
   quays.draw(pen, layout)
+  streams.draw_forecast(pen, facts, motion)
   shoal.draw(pen, facts, motion)
 }

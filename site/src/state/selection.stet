@@ -1,4 +1,5 @@
 // The chain that the player is tracing, and what has just been said about it.
+import ../rules/forecast { Forecast }
 import ../rules/grid { Cell }
 import ../rules/jelly { spelling }
 import ../rules/night { haul_of }
@@ -16,6 +17,8 @@ pub live letters = spelling(@jellies)
 
 // What the chain would bring in, if it's a word.
 pub live haul = if game.night.bay.flaw(@cells) is none { some(haul_of(@jellies)) } else { none }
+
+pub live forecast = Forecast(game.night, @cells)
 
 pub fn clear() {
   @trace = Trace()

@@ -1,5 +1,6 @@
 // The canvas, and the loop that paints it.
 import browser
+import ./bay_in_words { BayInWords }
 import ../picture/facts { Facts }
 import ../picture/layout { Layout, Point }
 import ../picture/motion { Motion }
@@ -15,6 +16,7 @@ live facts = Facts {
   night: game.night,
   traced: selection.jellies,
   is_word: selection.haul is not none,
+  forecast: selection.forecast,
 }
 
 fn animate(canvas: HTMLCanvasElement) {
@@ -54,11 +56,13 @@ pub view Stage() {
       id="bay"
       role="img"
       aria-label="The bay"
+      aria-describedby="bay-in-words"
       on.mount={await animate(element)}
       on.pointerdown={if event.button == 0 { gesture.begin(event.id, point_of(event)) }}
       on.pointermove={gesture.move(event.id, point_of(event))}
       on.pointerup={gesture.end(event.id)}
       on.pointercancel={gesture.cancel(event.id)}
     ></canvas>
+    <BayInWords/>
   </div>
 }

@@ -1,0 +1,54 @@
+import test_tabs { BrowserTab, wait }
+import ../picture/layout { place_in }
+import ../playing { color_at, face, hold, landings, open_game, painted, piles }
+
+with test_tabs
+
+// Whether a letter's outline is drawn in an empty place: its ink is far brighter than any water.
+fn has_outline(tab: BrowserTab, place: (Int, Int)) -> Bool {
+  center = place_in(place.0, place.1)
+  inked = List.filled_by(9, i => color_at(tab, Point {
+    x: center.x + 2.0 * F64(i - 4),
+    y: center.y + 3.0,
+  }))
+
+  inked.count(ink => ink.g > 170) >= 2
+}
+
+// The screens draw 1, 8, 8, 1, 8, 27, 27, 8 and 8 parts of 96. C drifts at 0.233 of the way across,
+// in the fifth's share. That leaves 89 parts, of which G at 0.835 is in the eighth's, and so on.
+test "the wave lands where its outlines were" {
+  tab = open_game()
+  wait(2s)
+  expect landings(tab) == [
+    "C is heading for screen 5",
+    "G is heading for screen 8",
+    "golden X is heading for screen 6",
+  ]
+  expect has_outline(tab, (5, 3)) and not has_outline(tab, (6, 3))
+
+  tab.click("Let it in")
+  wait(2s)
+  expect [(4, 4), (7, 4), (5, 3)].map(place => painted(tab, place))
+    == ["consonant", "consonant", "golden"]
+  expect piles(tab)[4..8] == [
+    "Screen 5: R S D golden T C",
+    "Screen 6: I N A golden X",
+    "Screen 7: golden P U S",
+    "Screen 8: H F T P G",
+  ]
+}
+
+// FACE leaves the last two screens drawing 27 and 125 parts of 232.
+test "tracing a word draws the wave toward its gap, and lifting it keeps that promise" {
+  tab = open_game()
+  hold(tab, face)
+  expect landings(tab) == [
+    "C is heading for screen 7",
+    "G is heading for screen 9",
+    "golden X is heading for screen 8",
+  ]
+  tab.pointer_up()
+  expect piles(tab)[6..]
+    == ["Screen 7: golden P U S C", "Screen 8: H T P golden X", "Screen 9: E G"]
+}
