@@ -16,6 +16,8 @@ pub type Motion {
   // Each screen's part of the water, and how far that water has moved.
   pub readonly shares: List<F64> = List.filled(lane_count, 0.0),
   pub readonly flow: F64 = 0.0,
+  // How far round each pump has turned.
+  pub readonly turns: List<F64> = List.filled(lane_count, 0.0),
 }
 
 pub fn Motion.new() -> Motion { Motion {} }
@@ -38,6 +40,7 @@ fn Motion.move_water(edit self, draws: [Size], seconds: F64) {
     @shares[lane] = ease(@shares[lane], F64(draw) / total, 6.0, seconds)
   }
 
+  for lane, share in @shares { @turns[lane] = (@turns[lane] + 2.4 * share.sqrt() * seconds).floor_mod(1.0) }
   @flow += seconds * @shares.sum()
 }
 

@@ -7,6 +7,7 @@ import ./motion { Motion }
 import ./quays
 import ./sea
 import ./shoal
+import ./station
 import ./streams
 
 pub fn draw(pen: Pen, pixel_ratio: F64, facts: Facts, motion: Motion) {
@@ -20,6 +21,7 @@ pub fn draw(pen: Pen, pixel_ratio: F64, facts: Facts, motion: Motion) {
   sea.draw(pen, layout, motion.hour, motion.time)
   streams.draw(pen, facts, motion)
   quays.draw(pen, layout)
+  station.draw(pen, layout, facts.night.bay, motion)
   streams.draw_forecast(pen, facts, motion)
   shoal.draw(pen, facts, motion)
 }

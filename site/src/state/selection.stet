@@ -1,6 +1,6 @@
 // The chain that the player is tracing, and what has just been said about it.
 import ../rules/forecast { Forecast }
-import ../rules/grid { Cell }
+import ../rules/grid { Cell, Lane }
 import ../rules/jelly { spelling }
 import ../rules/night { haul_of }
 import ../rules/tracing { Trace }
@@ -49,6 +49,11 @@ pub fn lift() {
   if objection is none { _ = game.play(:lift(@cells)) }
   clear()
   @complaint = objection
+}
+
+pub fn switch_pump(lane: Lane) {
+  @complaint = none
+  _ = game.play(:switch_pump(lane))
 }
 
 pub fn let_wave_in() {

@@ -1,6 +1,7 @@
 // The canvas, and the loop that paints it.
 import browser
 import ./bay_in_words { BayInWords }
+import ./pumps { Pumps }
 import ../picture/facts { Facts }
 import ../picture/layout { Layout, Point }
 import ../picture/motion { Motion }
@@ -63,6 +64,7 @@ pub view Stage() {
       on.pointerup={gesture.end(event.id)}
       on.pointercancel={gesture.cancel(event.id)}
     ></canvas>
+    <Pumps layout={@layout}/>
     <BayInWords/>
   </div>
 }

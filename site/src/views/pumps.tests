@@ -1,0 +1,45 @@
+import test_tabs { BrowserTab, wait }
+import ../picture/layout { Point, lane_x, pump_y }
+import ../playing { color_at, face, landings, open_game, piles, readout, tap }
+
+with test_tabs
+
+// The ring around a pump is blue while it runs, and amber while it's shut.
+fn is_painted_shut(tab: BrowserTab, lane: Int) -> Bool {
+  ring = color_at(tab, Point { x: lane_x(lane), y: pump_y + 21.0 })
+  ring.r > ring.b
+}
+
+// Without the sixth screen's 27 parts, X is in the seventh's share when its turn comes.
+test "shutting a pump steers a letter, and the pump restarts after the wave" {
+  tab = open_game()
+  tab.click("Shut pump 6")
+  wait(1s)
+  expect tab.attribute("Shut pump 6", "aria-pressed") == "true"
+  expect is_painted_shut(tab, 5) and not is_painted_shut(tab, 6)
+  expect landings(tab)[2] == "golden X is heading for screen 7"
+
+  tab.click("Let it in")
+  wait(1s)
+  expect piles(tab)[5..7] == ["Screen 6: I N A", "Screen 7: golden P U S golden X"]
+  expect tab.attribute("Shut pump 6", "aria-pressed") == "false" and not is_painted_shut(tab, 5)
+}
+
+test "a second press starts the pump again, and neither loses the chain" {
+  tab = open_game()
+  tap(tab, face)
+  before = landings(tab)
+  tab.click("Shut pump 9")
+  expect landings(tab) != before
+  tab.click("Shut pump 9")
+  expect landings(tab) == before and readout(tab) == "FACE +80"
+}
+
+test "with every pump shut, the wave stays in the bay and the next joins it" {
+  tab = open_game()
+  for pump in 1..=9 { tab.click("Shut pump {pump}") }
+  expect landings(tab)[0] == "C has nowhere to go"
+  before = piles(tab)
+  tab.click("Let it in")
+  expect piles(tab) == before and landings(tab).size == 6
+}
