@@ -1,3 +1,4 @@
+import widgets/tooltips { Tooltips }
 import ./views/stage { Stage }
 import ./views/word_bar { WordBar }
 
@@ -5,5 +6,6 @@ view Page() {
   <main class="game dark">
     <Stage/>
     <WordBar/>
+    <Tooltips/>
   </main>
 }

@@ -4,7 +4,8 @@
 //     lane  0      1     2     3      4     5    6    7     8
 //           Ridrg  ooel  Wasn  lieem  rsdT  ina  Pus  hftp  eace
 import test_tabs { BrowserTab, TestColor, css, open_blank_tab, wait }
-import ./picture/layout { Layout, Point, place_in }
+import ./picture/layout { Layout, Point, horizon_y, place_in }
+import ./picture/town
 
 pub const face: List<(Int, Int)> = [(7, 1), (8, 1), (8, 2), (8, 3)]
 pub const oasis: List<(Int, Int)> = [(1, 1), (2, 1), (2, 2), (3, 1), (4, 1)]
@@ -73,3 +74,10 @@ pub fn painted(tab: BrowserTab, place: (Int, Int)) -> Text {
 pub fn piles(tab: BrowserTab) -> List<Text> { tab.texts(css(".piles li")) }
 
 pub fn landings(tab: BrowserTab) -> List<Text> { tab.texts(css(".landings li")) }
+
+// The districts whose waterfront lamps are out, numbered like their pumps.
+pub fn dark_districts(tab: BrowserTab) -> List<Int> {
+  [1, 2, 3, 4, 5, 6, 7, 8, 9].filter(pump => {
+    color_at(tab, Point { x: town.district_x(layout_of(tab), pump - 1), y: horizon_y + 0.3 }).r < 130
+  })
+}

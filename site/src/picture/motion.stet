@@ -4,6 +4,7 @@ import ./facts { Facts }
 import ./layout { Point, horizon_y, mix, place_in }
 import ../rules/grid { lane_count }
 import ../rules/jelly { Jelly }
+import ../rules/night { Night }
 import ../rules/swarm { wave_count }
 
 pub data Sprite { jelly: Jelly, at: Point, size: F64 }
@@ -16,6 +17,8 @@ pub type Motion {
   // Each screen's part of the water, and how far that water has moved.
   pub readonly shares: List<F64> = List.filled(lane_count, 0.0),
   pub readonly flow: F64 = 0.0,
+  // How brightly each district is lit.
+  pub readonly lights: List<F64> = List.filled(lane_count, 0.0),
   // How far round each pump has turned.
   pub readonly turns: List<F64> = List.filled(lane_count, 0.0),
 }
@@ -31,7 +34,15 @@ pub fn Motion.advance(edit self, facts: Facts, seconds: F64) {
   @time += seconds
   @hour = ease(@hour, F64(facts.night.waves_landed) / F64(wave_count), 1.5, seconds)
   @move_water(facts.forecast.draws, seconds)
+  @light_town(facts.night, seconds)
   @move_jellyfish(facts, seconds)
+}
+
+fn Motion.light_town(edit self, night: Night, seconds: F64) {
+  for lane, draw in night.bay.draws() {
+    is_lit = draw > 0 and night.ending() != :blackout
+    @lights[lane] = ease(@lights[lane], if is_lit { 1.0 } else { 0.0 }, 6.0, seconds)
+  }
 }
 
 fn Motion.move_water(edit self, draws: [Size], seconds: F64) {

@@ -9,6 +9,7 @@ import ./sea
 import ./shoal
 import ./station
 import ./streams
+import ./town
 
 pub fn draw(pen: Pen, pixel_ratio: F64, facts: Facts, motion: Motion) {
   layout = facts.layout
@@ -19,6 +20,7 @@ pub fn draw(pen: Pen, pixel_ratio: F64, facts: Facts, motion: Motion) {
   pen.line_join = :round
 
   sea.draw(pen, layout, motion.hour, motion.time)
+  town.draw(pen, layout, motion)
   streams.draw(pen, facts, motion)
   quays.draw(pen, layout)
   station.draw(pen, layout, facts.night.bay, motion)

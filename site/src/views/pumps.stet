@@ -1,5 +1,6 @@
 // The pumps are painted on the canvas, and these buttons lie over them.
 import ../picture/layout { Layout, Point, lane_width, lane_x, pump_y }
+import ../rules/districts
 import ../rules/grid { lane_count }
 import ../state/game
 import ../state/selection
@@ -12,6 +13,7 @@ pub view Pumps(layout: Layout) {
         class="plain pump"
         aria-label="Shut pump {lane + 1}"
         aria-pressed={game.night.bay.is_shut[lane]}
+        data-tip="Lights {districts.lit_by(lane).title}"
         disabled={game.night.ending() is not none}
         style.left="{corner.x}px"
         style.top="{corner.y}px"

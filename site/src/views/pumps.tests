@@ -1,6 +1,6 @@
 import test_tabs { BrowserTab, wait }
 import ../picture/layout { Point, lane_x, pump_y }
-import ../playing { color_at, face, landings, open_game, piles, readout, tap }
+import ../playing { color_at, dark_districts, face, landings, open_game, piles, readout, tap }
 
 with test_tabs
 
@@ -42,4 +42,15 @@ test "with every pump shut, the wave stays in the bay and the next joins it" {
   before = piles(tab)
   tab.click("Let it in")
   expect piles(tab) == before and landings(tab).size == 6
+}
+
+test "each shut pump darkens its own district, until the wave has landed" {
+  tab = open_game()
+  tab.click("Shut pump 2")
+  tab.click("Shut pump 7")
+  wait(2s)
+  expect dark_districts(tab) == [2, 7]
+  tab.click("Let it in")
+  wait(2s)
+  expect dark_districts(tab).is_empty()
 }
