@@ -6,7 +6,8 @@
   --background: #0b1424;
   --card: #111d33;
   --popover: #111d33;
-  --line: #22334d;
+  --line: #263955;
+  --dim: #9db1cc;
   --lamp: #ffd77a;
   --mint: #8cf5c8;
   --alarm: #ff9d8a;
@@ -15,19 +16,64 @@
   --font-heading: "Iowan Old Style", "Palatino Linotype", Georgia, serif;
 }
 
-body {
-  background: #0b1424;
+button:not(.primary, .plain, .ghost) {
+  background: #1b2c47;
 }
 
-.game {
-  display: grid;
-  grid-template-rows: minmax(0, 1fr) auto;
-  height: 100dvh;
+button:not(.primary, .plain, .ghost):hover:enabled {
+  background: #263d61;
 }
+
+/* The game's own layout does all the spacing. */
+.dashboard :is(h1, h2, p),
+.readout p {
+  margin: 0;
+}
+
+h1 {
+  font-size: 1.15rem;
+  font-weight: 700;
+  line-height: 1.05;
+}
+
+h1 span {
+  color: var(--dim);
+  font-style: italic;
+  font-weight: 400;
+}
+
+/* On a phone, the figures are in a strip above the picture. */
+.game {
+  --bar-height: 73px;
+  --figure-size: 1.05rem;
+  --meter-height: 4px;
+  position: relative;
+  display: grid;
+  grid-template: "dashboard" auto "stage" minmax(0, 1fr) "bar" var(--bar-height) / minmax(0, 1fr);
+  height: 100dvh;
+  min-height: 300px;
+}
+
+.dashboard {
+  grid-area: dashboard;
+  display: grid;
+  grid-template: "title title tools" 36px "night patience score" "ledger ledger ledger" / auto 1fr auto;
+  gap: 4px min(4vw, 20px);
+  padding: 2px 12px 5px;
+}
+
+.quay { display: contents }
+.dashboard h1 { grid-area: title; align-self: center }
+.dashboard .night { grid-area: night }
+.dashboard .patience { grid-area: patience }
+.dashboard .score { grid-area: score; text-align: right }
+.dashboard .ledger { grid-area: ledger }
+.game .dashboard .hauls { display: none }
 
 .stage {
+  grid-area: stage;
   position: relative;
-  min-height: 0;
+  overflow: clip;
 }
 
 .stage canvas {
@@ -38,4 +84,49 @@ body {
   touch-action: none;
   user-select: none;
   cursor: pointer;
+}
+
+/* On a wide screen, they stand on the quays. The picture is then scaled by its height, so the
+   quays' edges are fixed fractions of that. */
+@media (min-width: 860px) and (min-height: 540px) and (min-aspect-ratio: 13 / 10) {
+  .game {
+    --stage-height: calc(100dvh - var(--bar-height));
+    --figure-size: clamp(1.2rem, 3.4dvh, 2.2rem);
+    --meter-height: 8px;
+    --ledger-figure: block;
+    --ledger-size: 1.7em;
+  }
+
+  .dashboard { display: contents }
+
+  .quay {
+    --from-middle: calc(50% + 0.385 * var(--stage-height));
+    position: absolute;
+    z-index: 1;
+    top: calc(0.395 * var(--stage-height));
+    display: flex;
+    flex-direction: column;
+    gap: 2.6dvh;
+    width: min(max(17rem, 34dvh), 50% - 0.385 * var(--stage-height) - 14px);
+    height: calc(0.46 * var(--stage-height));
+  }
+
+  .quay.left { right: var(--from-middle) }
+  .quay.right { left: var(--from-middle) }
+  .dashboard h1 { align-self: auto; font-size: clamp(1.5rem, 5.6dvh, 3.6rem) }
+  .dashboard h1 span { display: block; font-size: 0.62em }
+  .dashboard .score { --figure-size: clamp(1.5rem, 5.6dvh, 3.6rem); text-align: left }
+  .game .dashboard .hauls { display: flex }
+}
+
+/* On a phone that's held sideways, the picture gets the whole height. */
+@media (min-width: 560px) and (max-height: 539px) {
+  .game {
+    grid-template: "stage dashboard" 1fr "stage bar" var(--bar-height) / minmax(0, 1fr) 24rem;
+  }
+
+  .dashboard {
+    align-content: start;
+    row-gap: 16px;
+  }
 }

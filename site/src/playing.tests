@@ -51,7 +51,7 @@ pub fn tap(tab: BrowserTab, places: [(Int, Int)]) {
   for place in places { drag(tab, [place]) }
 }
 
-pub fn readout(tab: BrowserTab) -> Text { tab.texts(css(".readout")).join("") }
+pub fn readout(tab: BrowserTab) -> Text { tab.texts(css(".readout p:not(.tip)")).join("") }
 
 pub fn color_at(tab: BrowserTab, point: Point) -> TestColor {
   pixel = layout_of(tab).to_pixels(point)
@@ -78,6 +78,7 @@ pub fn landings(tab: BrowserTab) -> List<Text> { tab.texts(css(".landings li")) 
 // The districts whose waterfront lamps are out, numbered like their pumps.
 pub fn dark_districts(tab: BrowserTab) -> List<Int> {
   [1, 2, 3, 4, 5, 6, 7, 8, 9].filter(pump => {
-    color_at(tab, Point { x: town.district_x(layout_of(tab), pump - 1), y: horizon_y + 0.3 }).r < 130
+    color_at(tab, Point { x: town.district_x(layout_of(tab), pump - 1), y: horizon_y + 0.3 }).r
+      < 130
   })
 }

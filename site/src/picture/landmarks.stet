@@ -34,7 +34,9 @@ pub fn draw_windows(pen: Pen, corner: Point, columns: Int, rows: Int, lighting: 
   for column in 0..columns {
     for row in 0..rows {
       is_asleep = brush.scatter(7 * column + row, corner.x.to_int_clamped(-999, 999)) < 0.2
-      if not is_asleep { pen.fill_rect(corner.x + 6.0 * F64(column), corner.y + 7.0 * F64(row), 3, 4) }
+      if not is_asleep {
+        pen.fill_rect(corner.x + 6.0 * F64(column), corner.y + 7.0 * F64(row), 3, 4)
+      }
     }
   }
 }
@@ -85,7 +87,11 @@ fn draw_castle(pen: Pen, lighting: Lighting) {
 fn draw_clock_tower(pen: Pen, lighting: Lighting) {
   polygon(pen, [(-9.0, 0.0), (-9.0, -58.0), (0.0, -76.0), (9.0, -58.0), (9.0, 0.0)])
   disc(pen, Point { x: 0.0, y: -49.0 }, 6.5, lighting.lamp(hue: 0xfff3c9))
-  trace_line(pen, [Point { x: 0.0, y: -54.0 }, Point { x: 0.0, y: -49.0 }, Point { x: 3.0, y: -47.0 }])
+  trace_line(pen, [
+    Point { x: 0.0, y: -54.0 },
+    Point { x: 0.0, y: -49.0 },
+    Point { x: 3.0, y: -47.0 },
+  ])
   outline(pen, silhouette, 1.2)
   draw_windows(pen, Point { x: -4.5, y: -36.0 }, 2, 2, lighting)
 }

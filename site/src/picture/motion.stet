@@ -51,7 +51,10 @@ fn Motion.move_water(edit self, draws: [Size], seconds: F64) {
     @shares[lane] = ease(@shares[lane], F64(draw) / total, 6.0, seconds)
   }
 
-  for lane, share in @shares { @turns[lane] = (@turns[lane] + 2.4 * share.sqrt() * seconds).floor_mod(1.0) }
+  for lane, share in @shares {
+    @turns[lane] = (@turns[lane] + 2.4 * share.sqrt() * seconds).floor_mod(1.0)
+  }
+
   @flow += seconds * @shares.sum()
 }
 

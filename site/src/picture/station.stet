@@ -1,16 +1,18 @@
 // The power station's wall, with a screen and a pump for each lane.
 import browser
 import math { tau }
-import ./brush { Pen, color, disc, glow, outline, polygon, set_fade, trace_circle, trace_line, write }
+import ./brush {
+  Pen, color, disc, glow, outline, polygon, set_fade, trace_circle, trace_line, write,
+}
 import ./layout { Layout, Point, lane_width, lane_x, place_in, pump_y, screen_y }
 import ./motion { Motion }
 import ../rules/bay { Bay }
 import ../rules/grid { Lane, lane_count, lane_depth }
 
 table Signal | light: Int {
-  running | 0x6fe3ff
-  shut | 0xffb84a
-  blocked | 0xff6b5e
+  running    | 0x6fe3ff
+  shut       | 0xffb84a
+  blocked    | 0xff6b5e
 }
 
 fn signal_of(bay: Bay, lane: Lane) -> Signal {
@@ -49,7 +51,8 @@ fn draw_window(pen: Pen, x: F64) {
   pen.fill_rect(x - 11.0, 52, 22, 2)
 }
 
-// A line of floats marks the height at which a pile blocks its screen. It reddens as the pile nears.
+// A line of floats marks the height at which a pile blocks its screen. It reddens as the pile
+// nears.
 fn draw_limit(pen: Pen, lane: Lane, stuck: Int) {
   y = place_in(lane, lane_depth - 1).y - 36.0
   fill = match lane_depth - stuck {
@@ -72,7 +75,9 @@ fn draw_screen(pen: Pen, lane: Lane, signal: Signal) {
   pen.fill_rect(lane_x(lane) - 8.0, top, 16, pump_y - top)
   pen.fill_rect(left + 3.0, top, lane_width - 6.0, 14)
   pen.fill_style = color(signal.light).css(0.25)
-  if signal == :running { pen.fill_rect(lane_x(lane) - 4.0, top + 14.0, 8, pump_y - top - 14.0) }
+  if signal == :running {
+    pen.fill_rect(lane_x(lane) - 4.0, top + 14.0, 8, pump_y - top - 14.0)
+  }
 
   pen.fill_style = color(signal.light).css()
   pen.fill_rect(left + 3.0, top, lane_width - 6.0, 2)
@@ -101,7 +106,15 @@ fn draw_pump(pen: Pen, lane: Lane, signal: Signal, turns: F64) {
   for blade in 0..4 {
     angle = tau * (turns + F64(blade) / 4.0)
     pen.begin_path()
-    pen.ellipse(center.x + 9.0 * angle.cos(), center.y + 9.0 * angle.sin(), 8, 4, angle + 0.5, 0, tau)
+    pen.ellipse(
+      center.x + 9.0 * angle.cos(),
+      center.y + 9.0 * angle.sin(),
+      8,
+      4,
+      angle + 0.5,
+      0,
+      tau,
+    )
     pen.fill()
   }
 

@@ -37,10 +37,21 @@ fn draw_houses(pen: Pen, lane: Lane, width: F64, lighting: Lighting) {
     left = F64(house) * front - width / 2.0
     right = left + front - 1.0
     is_before_landmark = (left + front / 2.0).abs() < 22.0
-    floors = if is_before_landmark { 1 } else { 1 + (2.6 * scatter(house, lane)).to_int_clamped(0, 2) }
+    floors = if is_before_landmark {
+      1
+    } else {
+      1 + (2.6 * scatter(house, lane)).to_int_clamped(0, 2)
+    }
+
     eaves = -4.0 - 7.0 * F64(floors)
     pen.fill_style = color(0x080d1e).toward(color(0x1b1c38), scatter(house, lane + 20)).css()
-    polygon(pen, [(left, 0.0), (left, eaves), (left + front / 2.0, eaves - 6.0), (right, eaves), (right, 0.0)])
+    polygon(pen, [
+      (left, 0.0),
+      (left, eaves),
+      (left + front / 2.0, eaves - 6.0),
+      (right, eaves),
+      (right, 0.0),
+    ])
     draw_windows(pen, Point { x: left + front / 2.0 - 5.0, y: eaves + 2.5 }, 2, floors, lighting)
   }
 }
@@ -50,7 +61,8 @@ fn draw_reflection(pen: Pen, lane: Lane, width: F64, lighting: Lighting) {
   pen.fill_rect(-width / 2.0 + 2.0, -1, width - 4.0, 2.5)
   for glint in 0..14 {
     depth = scatter(glint, lane + 40)
-    x = (scatter(glint, lane + 60) - 0.5) * 0.8 * width + 3.0 * (1.3 * lighting.time + F64(glint)).sin()
+    x = (scatter(glint, lane + 60) - 0.5) * 0.8 * width
+      + 3.0 * (1.3 * lighting.time + F64(glint)).sin()
     length = 6.0 + 12.0 * depth
     pen.fill_style = lighting.lamp(0.55 * (1.0 - depth))
     pen.fill_rect(x - length / 2.0, 4.0 + 34.0 * depth, length, 1.4)

@@ -2,15 +2,15 @@
 import ./grid { Lane }
 
 pub table District | title: Str {
-  lighthouse | "the Lighthouse"
-  fish_market | "the Fish Market"
-  chapel | "Chapel Row"
-  old_town | "the Old Town"
-  clock_tower | "Clock Square"
-  hospital | "the Hospital"
-  mill | "Mill Lane"
-  towers | "the Towers"
-  funfair | "the Funfair"
+  lighthouse       | "the Lighthouse"
+  fish_market      | "the Fish Market"
+  chapel           | "Chapel Row"
+  old_town         | "the Old Town"
+  clock_tower      | "Clock Square"
+  hospital         | "the Hospital"
+  mill             | "Mill Lane"
+  towers           | "the Towers"
+  funfair          | "the Funfair"
 }
 
 pub fn lit_by(lane: Lane) -> District { District.all[lane] }

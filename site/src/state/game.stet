@@ -11,6 +11,7 @@ var first_shift = Shift { tide: :neap, seed: todays_seed() }
 live saved = storage.slot("shift", @first_shift, on.outside_change: selection.clear())
 pub live shift = @saved.value
 pub live night = @shift.replay()
+pub live is_over = @night.ending() is not none
 
 // Everyone who plays on the same day, by UTC, gets the same swarm.
 pub fn todays_seed() -> Seed {

@@ -14,7 +14,7 @@ pub view Pumps(layout: Layout) {
         aria-label="Shut pump {lane + 1}"
         aria-pressed={game.night.bay.is_shut[lane]}
         data-tip="Lights {districts.lit_by(lane).title}"
-        disabled={game.night.ending() is not none}
+        disabled={game.is_over}
         style.left="{corner.x}px"
         style.top="{corner.y}px"
         style.width="{lane_width * layout.scale()}px"

@@ -1,30 +1,36 @@
 .word-bar {
-  display: grid;
-  grid-template: ". wait readout lift ." 56px / 1fr auto minmax(0, 30rem) auto 1fr;
-  gap: 8px 12px;
-  align-items: center;
+  grid-area: bar;
+  display: flex;
+  justify-content: center;
+  gap: 12px;
   padding: 8px 12px;
   border-top: 1px solid var(--line);
 }
 
-.wait { grid-area: wait }
-.lift { grid-area: lift; min-width: 7rem }
-
 button {
-  min-height: 44px;
+  flex: none;
+  height: auto;
+}
+
+.lift {
+  min-width: 7rem;
 }
 
 .readout {
-  grid-area: readout;
+  flex: 0 1 30rem;
   display: grid;
-  place-items: center;
-  height: 100%;
-  padding-inline: 12px;
+  place-content: center;
+  min-width: 0;
+  padding-inline: 10px;
   border-radius: var(--radius);
   background: #050d1a;
   text-align: center;
   line-height: 1.25;
   overflow: hidden;
+}
+
+.tip {
+  color: var(--dim);
 }
 
 .complaint {
@@ -34,6 +40,7 @@ button {
 .word strong {
   font-size: 1.75rem;
   letter-spacing: 0.12em;
+  overflow-wrap: anywhere;
 }
 
 .word.is-word {
@@ -43,4 +50,31 @@ button {
 
 .golden {
   color: var(--lamp);
+}
+
+@media (max-width: 700px), (max-height: 539px) {
+  .word-bar {
+    gap: 5px;
+    padding-inline: 6px;
+  }
+
+  button,
+  .lift {
+    flex-direction: column;
+    gap: 2px;
+    min-width: 46px;
+    padding: 0 5px;
+    font-size: 0.7rem;
+  }
+
+  .readout {
+    padding-inline: 5px;
+    font-size: 0.72rem;
+    line-height: 1.15;
+  }
+
+  .word strong {
+    font-size: 1.3rem;
+    letter-spacing: 0.06em;
+  }
 }

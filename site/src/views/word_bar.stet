@@ -1,22 +1,39 @@
 // The strip below the picture: the word so far, and the buttons that move the night on.
 import icons { Icon }
+import ../rules/districts
+import ../rules/night { dark_districts }
 import ../state/game
 import ../state/selection
 
+// The first few waves each teach one thing.
+const lessons: List<Text> = [
+  "Drag through touching jellyfish to spell a word.",
+  "Gaps draw the swarm. Outlines show where it will land.",
+  "To steer a letter, tap a pump to shut it for one wave.",
+  "Five letters or more win back the town's patience.",
+]
+
 pub view WordBar() {
   <div class="word-bar">
-    <div class="readout" role="status">
-      if selection.cells.is_empty() {
-        <p class.complaint={selection.complaint is not none}>{selection.complaint else advice()}</p>
-      } else {
-        <Word/>
-      }
-    </div>
-    <button class="wait" on.click={selection.let_wave_in()}>
+    <button disabled={game.is_over} on.click={selection.let_wave_in()}>
       <Icon name={icons.waves}/>"Let it in"
     </button>
+    <div class="readout" role="status">
+      if not selection.cells.is_empty() {
+        <Word/>
+      } else if selection.complaint is some(complaint) {
+        <p class="complaint">{complaint}</p>
+      } else {
+        <p>{news()}</p>
+        if lessons.get(game.night.waves_landed) is some(lesson)
+            and dark_districts(game.night.bay) == 0 {
+          <p class.tip={not news().is_empty()}>{lesson}</p>
+        }
+      }
+    </div>
     <button class="primary lift" disabled={selection.haul is none} on.click={selection.lift()}>
-      <Icon name={icons.arrow_up_from_line}/>"Lift"
+      <Icon name={icons.arrow_up_from_line}/>
+      "Lift"
     </button>
   </div>
 }
@@ -30,9 +47,17 @@ view Word() {
   </p>
 }
 
-fn advice() -> Text {
+fn news() -> Text {
+  bay = game.night.bay
+  dark = dark_districts(bay)
+  if bay.draws().find(0) is some(lane) {
+    where_dark = if dark == 1 { districts.lit_by(lane).title } else { "{dark} districts" }
+    return "The lights are out in {where_dark}, which costs {dark} patience a wave."
+  }
+
   match game.night.hauls.last() {
     some(haul) => "{haul.word.upper_ascii()} lifted for {haul.points}."
-    none => "Drag through touching jellyfish to spell a word."
+    none if game.night.waves_landed >= lessons.size => lessons[0]
+    none => ""
   }
 }
