@@ -48,7 +48,10 @@ fn draw_lighthouse(pen: Pen, lighting: Lighting) {
   pen.fill_rect(-4, -62, 8, 9)
 
   reach = 150.0 * (0.7 * lighting.time).sin()
-  pen.fill_style = lighting.lamp(0.17, hue: 0xfff3c9)
+  beam = pen.create_linear_gradient(0, 0, reach, 0)
+  beam.add_color_stop(0, lighting.lamp(0.5, hue: 0xfff3c9))
+  beam.add_color_stop(1, lighting.lamp(0.0, hue: 0xfff3c9))
+  pen.fill_style = beam
   polygon(pen, [(0.0, -58.0), (reach, -70.0), (reach, -46.0)])
   glow(pen, Point { x: 0.0, y: -58.0 }, 16.0, color(0xfff3c9), 0.8 * lighting.level)
   pen.fill_style = lighting.lamp(hue: 0xfffbe8)

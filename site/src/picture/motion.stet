@@ -2,6 +2,8 @@
 // sprite swims after it. Nothing here affects the game.
 import ./facts { Facts }
 import ./layout { Point, horizon_y, mix, place_in }
+import ./rescue { Flight, flight_seconds }
+import ../rules/bay { Bay }
 import ../rules/grid { lane_count }
 import ../rules/jelly { Jelly }
 import ../rules/night { Night }
@@ -11,6 +13,7 @@ pub data Sprite { jelly: Jelly, at: Point, size: F64 }
 
 pub type Motion {
   pub readonly sprites: Map<Int, Sprite> = Map(),
+  pub readonly flights: List<Flight> = [],
   pub readonly time: F64 = 0.0,
   // This runs from 0 at dusk to 1 at dawn.
   pub readonly hour: F64 = 0.0,
@@ -35,6 +38,7 @@ pub fn Motion.advance(edit self, facts: Facts, seconds: F64) {
   @hour = ease(@hour, F64(facts.night.waves_landed) / F64(wave_count), 1.5, seconds)
   @move_water(facts.forecast.draws, seconds)
   @light_town(facts.night, seconds)
+  @fly_rescued(facts.night.bay, seconds)
   @move_jellyfish(facts, seconds)
 }
 
@@ -58,6 +62,19 @@ fn Motion.move_water(edit self, draws: [Size], seconds: F64) {
   @flow += seconds * @shares.sum()
 }
 
+// A sprite whose jellyfish has been rescued joins a flight. One from another night just goes.
+fn Motion.fly_rescued(edit self, bay: Bay, seconds: F64) {
+  for edit flight in @flights { flight.age += seconds }
+  @flights.retain(flight => flight.age < flight_seconds)
+
+  jellies = bay.rescued.filter(jelly => @sprites.get(jelly.id)?.jelly == jelly)
+  starts = jellies.filter_map(jelly => @sprites.get(jelly.id)?.at)
+  if not jellies.is_empty() { @flights.push(Flight { jellies, starts }) }
+
+  in_water = bay.drifting + bay.piles.flatten()
+  @sprites.retain((_, sprite) => in_water.has(sprite.jelly))
+}
+
 fn Motion.move_jellyfish(edit self, facts: Facts, seconds: F64) {
   night = facts.night
   for i, place in facts.layout.drift_places(night.bay.drifting) {
@@ -65,10 +82,10 @@ fn Motion.move_jellyfish(edit self, facts: Facts, seconds: F64) {
   }
 
   for lane, pile in night.bay.piles {
-    for row, jelly in pile { @swim(jelly, place_in(lane, row), 1.0, seconds) }
+    for row, jelly in pile {
+      @swim(jelly, place_in(lane, row), if facts.traced.has(jelly) { 1.08 } else { 1.0 }, seconds)
+    }
   }
-
-  @sprites.retain((_, sprite) => not night.bay.rescued.has(sprite.jelly))
 }
 
 // A new jellyfish comes in from the horizon. It crosses faster than it descends, so it finds its

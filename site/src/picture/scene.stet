@@ -5,6 +5,7 @@ import ./facts { Facts }
 import ./layout { Point }
 import ./motion { Motion }
 import ./quays
+import ./rescue
 import ./sea
 import ./shoal
 import ./station
@@ -21,9 +22,11 @@ pub fn draw(pen: Pen, pixel_ratio: F64, facts: Facts, motion: Motion) {
 
   sea.draw(pen, layout, motion.hour, motion.time)
   town.draw(pen, layout, motion)
+  rescue.draw_boat(pen, layout, facts.night.bay.rescued, motion.time)
   streams.draw(pen, facts, motion)
   quays.draw(pen, layout)
   station.draw(pen, layout, facts.night.bay, motion)
   streams.draw_forecast(pen, facts, motion)
   shoal.draw(pen, facts, motion)
+  for flight in motion.flights { rescue.draw_flight(pen, layout, flight) }
 }

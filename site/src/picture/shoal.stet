@@ -21,11 +21,14 @@ fn chain_coat(facts: Facts) -> Coat {
   if facts.is_word { :in_word } else { :traced }
 }
 
+// Each link stops short of the letters that it joins.
 fn draw_chain(pen: Pen, facts: Facts, motion: Motion) {
-  trace_line(pen, facts.traced.filter_map(jelly => motion.sprites.get(jelly.id)?.at))
-  coat = chain_coat(facts)
-  outline(pen, color(coat.rim).css(0.7), 19.0)
-  outline(pen, color(coat.light).css(), 13.0)
+  places = facts.traced.filter_map(jelly => motion.sprites.get(jelly.id)?.at)
+  for i in 1..places.size {
+    trace_line(pen, [0.4, 0.6].map(fraction => places[i - 1].toward(places[i], fraction)))
+    outline(pen, color(chain_coat(facts).rim).css(), 17.0)
+    outline(pen, color(chain_coat(facts).light).css(), 12.0)
+  }
 }
 
 // Calls `paint` with the pen moved to each jellyfish, which bobs to a beat of its own.

@@ -80,11 +80,10 @@ pub fn draw_forecast(pen: Pen, facts: Facts, motion: Motion) {
 
 fn draw_route(pen: Pen, from: Point, to: Point, coat: jellyfish.Coat, time: F64) {
   (top, bottom) = (from.y + 18.0, to.y - 28.0)
-  bend = max(0.55 * (bottom - top), 24.0)
   pen.set_line_dash([0.1, 8.0])
   pen.line_dash_offset = -22.0 * time
   pen.begin_path()
   pen.move_to(from.x, top)
-  pen.bezier_curve_to(from.x, top + bend, to.x, bottom - bend, to.x, bottom)
+  pen.bezier_curve_to(from.x, top + 34.0, to.x, min(top + 10.0, bottom - 24.0), to.x, bottom)
   outline(pen, color(coat.body).css(0.9), 3.0)
 }
