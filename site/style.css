@@ -84,6 +84,7 @@ h1 span {
   touch-action: none;
   user-select: none;
   cursor: pointer;
+  outline: none;
 }
 
 /* On a wide screen, they stand on the quays. The picture is then scaled by its height, so the

@@ -1,10 +1,14 @@
+import browser
 import widgets/tooltips { Tooltips }
+import ./state/keys
 import ./views/gauges { Hauls, Ledger, NightGauge, PatienceGauge, ScoreGauge }
 import ./views/stage { Stage }
 import ./views/word_bar { WordBar }
 
+fn is_on_button() -> Bool { document.active_element?.tag_name == "BUTTON" }
+
 view Page() {
-  <main class="game dark">
+  <main class="game dark" on.keydown={keys.press(event, is_on_button())}>
     <div class="dashboard">
       <div class="quay left">
         <h1>"Jellyfish " <span>"at the Intake"</span></h1>

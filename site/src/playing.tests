@@ -58,10 +58,11 @@ pub fn color_at(tab: BrowserTab, point: Point) -> TestColor {
   tab.color_at(canvas(), pixel.x, pixel.y)
 }
 
-// What's painted at a place, judged by the color just above where its letter would be.
+// What's painted at a place, judged by the color beside its letter, where no link of a chain covers
+// it.
 pub fn painted(tab: BrowserTab, place: (Int, Int)) -> Text {
   center = place_in(place.0, place.1)
-  TestColor { r, g, b, a: _ } = color_at(tab, Point { x: center.x + 14.0, y: center.y - 14.0 })
+  TestColor { r, g, b, a: _ } = color_at(tab, Point { x: center.x + 19.0, y: center.y })
   if max(r, max(g, b)) < 200 { return "water" }
   if min(r, min(g, b)) > 205 { return "traced" }
   if r > 220 {
@@ -81,4 +82,8 @@ pub fn dark_districts(tab: BrowserTab) -> List<Int> {
     color_at(tab, Point { x: town.district_x(layout_of(tab), pump - 1), y: horizon_y + 0.3 }).r
       < 130
   })
+}
+
+pub fn type_keys(tab: BrowserTab, keys: Str) {
+  for key in keys.chars { tab.press("{key}") }
 }

@@ -34,7 +34,13 @@ pub fn draw_boat(pen: Pen, layout: Layout, rescued: [Jelly], time: F64) {
 
 // The latest jellyfish can be seen in the tank on deck.
 fn draw_tank(pen: Pen, rescued: [Jelly]) {
-  glow(pen, Point { x: -10.0, y: -13.0 }, 34.0, color(0x8cf5c8), min(F64(rescued.size) / 120.0, 0.5))
+  glow(
+    pen,
+    Point { x: -10.0, y: -13.0 },
+    34.0,
+    color(0x8cf5c8),
+    min(F64(rescued.size) / 120.0, 0.5),
+  )
   pen.fill_style = "rgb(150 225 255 / 0.35)"
   pen.fill_rect(-26, -20, 31, 13)
   for i, jelly in rescued.last_items(12) {

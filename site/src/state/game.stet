@@ -13,6 +13,10 @@ pub live shift = @saved.value
 pub live night = @shift.replay()
 pub live is_over = @night.ending() is not none
 
+// A hint that's been paid for can be seen again until the piles change.
+live is_hint_paid = @shift.moves.last_where(move => move is not :switch_pump(_)) == :spend_hint
+pub live has_hint = @is_hint_paid or @night.hints_left > 0
+
 // Everyone who plays on the same day, by UTC, gets the same swarm.
 pub fn todays_seed() -> Seed {
   today = time.date(Clock.now())
@@ -25,4 +29,8 @@ pub fn play(move: Move) -> Bool {
   if not trial.play(move) { return false }
   @saved.set(Shift { ..@shift, moves: @shift.moves + [move] })
   true
+}
+
+pub fn pay_for_hint() {
+  if not @is_hint_paid { _ = play(:spend_hint) }
 }

@@ -3,6 +3,7 @@ import ../rules/forecast { Forecast }
 import ../rules/grid { Cell, Lane }
 import ../rules/jelly { spelling }
 import ../rules/night { haul_of }
+import ../rules/search
 import ../rules/tracing { Trace }
 import ./game
 
@@ -34,6 +35,41 @@ pub fn slide_to(cell: Cell) { @trace.slide_to(cell) }
 
 pub fn drop_last() {
   @trace.drop_last()
+  @complaint = none
+}
+
+// The chain grows from where it is if it can, and otherwise moves to wherever the letters fit.
+pub fn type_letter(letter: Str) {
+  wanted = @letters + letter
+  chains = search.chains_spelling(game.night.bay, wanted)
+  so_far = copy @cells
+  if (chains.first_where(chain => chain.starts_with(so_far)) else chains.first()) is some(chain) {
+    choose(chain)
+  } else if so_far.is_empty() {
+    @complaint = "There's no {wanted.upper_ascii()} on the screens."
+  } else {
+    @complaint = "No chain spells {wanted.upper_ascii()}."
+  }
+}
+
+pub fn move_to_other_chain() {
+  chains = search.chains_spelling(game.night.bay, @letters)
+  if chains.find(@cells) is some(place) { choose(chains[(place + 1) % chains.size]) }
+}
+
+pub fn show_hint() {
+  if not game.has_hint {
+    @complaint = "There are no hints left tonight."
+  } else if search.best_word(game.night.bay) is some(chain) {
+    game.pay_for_hint()
+    choose(chain)
+  } else {
+    @complaint = "There's no word to find. Let the next wave in."
+  }
+}
+
+fn choose(chain: [Cell]) {
+  @trace = Trace.of(chain) else panic("the search found a broken chain")
   @complaint = none
 }
 

@@ -3,6 +3,7 @@ import ../picture/layout { Layout, Point, lane_width, lane_x, pump_y }
 import ../rules/districts
 import ../rules/grid { lane_count }
 import ../state/game
+import ../state/keys
 import ../state/selection
 
 pub view Pumps(layout: Layout) {
@@ -19,7 +20,10 @@ pub view Pumps(layout: Layout) {
         style.top="{corner.y}px"
         style.width="{lane_width * layout.scale()}px"
         style.height="{78.0 * layout.scale()}px"
-        on.click={selection.switch_pump(lane)}
+        on.click={
+          selection.switch_pump(lane)
+          if event.click_count > 0 { keys.focus_bay() }
+        }
       ></button>
     }
   </div>

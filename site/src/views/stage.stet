@@ -56,6 +56,7 @@ pub view Stage() {
     <canvas
       id="bay"
       role="img"
+      tabindex="-1"
       aria-label="The bay"
       aria-describedby="bay-in-words"
       on.mount={await animate(element)}

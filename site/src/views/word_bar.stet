@@ -3,6 +3,7 @@ import icons { Icon }
 import ../rules/districts
 import ../rules/night { dark_districts }
 import ../state/game
+import ../state/keys
 import ../state/selection
 
 // The first few waves each teach one thing.
@@ -15,12 +16,30 @@ const lessons: List<Text> = [
 
 pub view WordBar() {
   <div class="word-bar">
-    <button disabled={game.is_over} on.click={selection.let_wave_in()}>
+    <button
+      aria-label="Hint, {game.night.hints_left} left"
+      disabled={game.is_over or not game.has_hint}
+      on.click={
+        selection.show_hint()
+        keys.focus_bay()
+      }
+    >
+      <Icon name={icons.lightbulb}/>
+      "Hint {game.night.hints_left}"
+    </button>
+    <button
+      disabled={game.is_over}
+      on.click={
+        selection.let_wave_in()
+        if event.click_count > 0 { keys.focus_bay() }
+      }
+    >
       <Icon name={icons.waves}/>"Let it in"
     </button>
     <div class="readout" role="status">
       if not selection.cells.is_empty() {
         <Word/>
+        if selection.complaint is some(complaint) { <p class="tip complaint">{complaint}</p> }
       } else if selection.complaint is some(complaint) {
         <p class="complaint">{complaint}</p>
       } else {

@@ -1,0 +1,85 @@
+import test_tabs { css, wait }
+import ../playing { face, open_game, painted, readout, tap, type_keys }
+
+with test_tabs
+
+test "a typed word is traced and lifted" {
+  tab = open_game()
+  type_keys(tab, "fact")
+  expect readout(tab) == "FACT +80"
+  tab.press("backspace")
+  tab.press("shift+e")
+  tab.press("enter")
+  expect readout(tab) == "FACE lifted for 80."
+}
+
+test "a letter that's out of reach is refused, and the word so far is kept" {
+  tab = open_game()
+  type_keys(tab, "z")
+  expect readout(tab) == "There's no Z on the screens."
+  type_keys(tab, "faz")
+  expect readout(tab) == "FA" and tab.is_visible("No chain spells FAZ.")
+  type_keys(tab, "ce")
+  expect readout(tab) == "FACE +80"
+  tab.press("escape")
+  expect tab.is_disabled("Lift")
+}
+
+// OASIS can begin at either O of the second pile.
+test "the right arrow moves a word to its other chain" {
+  tab = open_game()
+  type_keys(tab, "oasis")
+  wait(1s)
+  expect [painted(tab, (1, 0)), painted(tab, (1, 1))] == ["word", "vowel"]
+  tab.press("right")
+  wait(1s)
+  expect [painted(tab, (1, 0)), painted(tab, (1, 1))] == ["vowel", "word"]
+}
+
+test "digits switch the pumps, and a held arrow lets in only one wave" {
+  tab = open_game()
+  type_keys(tab, "30")
+  expect tab.count(css("[aria-pressed=true].pump")) == 1
+  expect tab.attribute("Shut pump 3", "aria-pressed") == "true"
+  tab.key_down("down")
+  tab.key_repeat("down")
+  tab.key_up("down")
+  expect tab.is_visible("23 waves left")
+}
+
+test "Enter lifts the word after a pump has been clicked, but presses a pump that's tabbed to" {
+  tab = open_game()
+  tap(tab, face)
+  tab.press_in("Shut pump 2", "enter")
+  expect tab.attribute("Shut pump 2", "aria-pressed") == "true" and readout(tab) == "FACE +80"
+  tab.click("Shut pump 2")
+  tab.press("enter")
+  expect readout(tab) == "FACE lifted for 80."
+}
+
+test "the browser's own shortcuts spell nothing" {
+  tab = open_game()
+  tab.press("ctrl+c")
+  expect tab.count(css(".word")) == 0
+  tab.press("c")
+  expect tab.count(css(".word")) == 1
+}
+
+test "a hint traces a word, and is only paid for once a wave" {
+  tab = open_game()
+  tab.click("Hint, 3 left")
+  hinted = readout(tab)
+  tab.press("escape")
+  tab.click("Shut pump 1")
+  tab.click("Hint, 2 left")
+  expect readout(tab) == hinted
+  tab.press("enter")
+  for _ in 0..2 {
+    tab.press("?")
+    tab.press("enter")
+  }
+
+  expect tab.count(css(".hauls li")) == 3 and tab.is_disabled("Hint, 0 left")
+  tab.press("?")
+  expect readout(tab) == "There are no hints left tonight."
+}
