@@ -42,6 +42,15 @@ h1 span {
   font-weight: 400;
 }
 
+dialog {
+  --ledger-figure: block;
+  --ledger-size: 1.7em;
+}
+
+dialog h2 {
+  font-size: 1.6rem;
+}
+
 /* On a phone, the figures are in a strip above the picture. */
 .game {
   --bar-height: 73px;
@@ -57,13 +66,17 @@ h1 span {
 .dashboard {
   grid-area: dashboard;
   display: grid;
-  grid-template: "title title tools" 36px "night patience score" "ledger ledger ledger" / auto 1fr auto;
+  grid-template:
+    "title title tools tools" 38px
+    "night patience patience score"
+    "ledger ledger ledger ledger" / auto 1fr auto auto;
   gap: 4px min(4vw, 20px);
   padding: 2px 12px 5px;
 }
 
 .quay { display: contents }
 .dashboard h1 { grid-area: title; align-self: center }
+.dashboard .tools { grid-area: tools; display: flex; gap: 2px; justify-self: end }
 .dashboard .night { grid-area: night }
 .dashboard .patience { grid-area: patience }
 .dashboard .score { grid-area: score; text-align: right }
@@ -117,6 +130,7 @@ h1 span {
   .dashboard h1 { align-self: auto; font-size: clamp(1.5rem, 5.6dvh, 3.6rem) }
   .dashboard h1 span { display: block; font-size: 0.62em }
   .dashboard .score { --figure-size: clamp(1.5rem, 5.6dvh, 3.6rem); text-align: left }
+  .dashboard .tools { margin: auto 0 -1dvh -8px }
   .game .dashboard .hauls { display: flex }
 }
 

@@ -1,8 +1,12 @@
 import browser
 import widgets/tooltips { Tooltips }
 import ./state/keys
+import ./state/sheets
 import ./views/gauges { Hauls, Ledger, NightGauge, PatienceGauge, ScoreGauge }
+import ./views/new_night { NewNight }
+import ./views/report { Report }
 import ./views/stage { Stage }
+import ./views/tools { Tools }
 import ./views/word_bar { WordBar }
 
 fn is_on_button() -> Bool { document.active_element?.tag_name == "BUTTON" }
@@ -14,6 +18,7 @@ view Page() {
         <h1>"Jellyfish " <span>"at the Intake"</span></h1>
         <NightGauge/>
         <PatienceGauge/>
+        <Tools/>
       </div>
       <div class="quay right">
         <ScoreGauge/>
@@ -23,6 +28,11 @@ view Page() {
     </div>
     <Stage/>
     <WordBar/>
+    match sheets.shown {
+      some(:new_night) => <NewNight/>
+      some(:report) => <Report/>
+      none => {}
+    }
     <Tooltips/>
   </main>
 }

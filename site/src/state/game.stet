@@ -3,7 +3,8 @@ import storage
 import time
 import ../rules/night { Move }
 import ../rules/shift { Shift }
-import ../rules/swarm { Seed }
+import ../rules/swarm { Seed, Tide }
+import ./records
 import ./selection
 
 var first_shift = Shift { tide: :neap, seed: todays_seed() }
@@ -23,11 +24,14 @@ pub fn todays_seed() -> Seed {
   10_000 * Int(today.year) + 100 * Int(today.month) + Int(today.day)
 }
 
+pub fn begin(tide: Tide, seed: Seed) { @saved.set(Shift { tide, seed }) }
+
 // Returns false if the rules refuse the move.
 pub fn play(move: Move) -> Bool {
   var trial = copy @night
   if not trial.play(move) { return false }
   @saved.set(Shift { ..@shift, moves: @shift.moves + [move] })
+  if trial.ending() is not none { records.enter(@shift.tide, trial.score()) }
   true
 }
 

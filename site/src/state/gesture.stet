@@ -25,6 +25,7 @@ fn cell_near(point: Point, reach: F64) -> Cell? {
 
 // A second finger is ignored while the first is down.
 pub fn begin(pointer: Int, point: Point) {
+  if game.is_over { return }
   if @gesture is some(held) and held.pointer != pointer { return }
   cell = cell_near(point, press_reach) else {
     selection.clear()

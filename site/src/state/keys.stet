@@ -1,6 +1,7 @@
 // Playing from the keyboard. Letters spell a word, digits switch the pumps, and the rest are here.
 import widgets/shortcuts { Command, Listener }
 import ../rules/grid { Lane }
+import ./game
 import ./selection
 
 pub type Key = lift | other_chain | drop_last | clear | let_wave_in | hint
@@ -18,6 +19,7 @@ var listener = Listener()
 
 // `is_on_button` leaves Enter to a button that has the focus.
 pub fn press(event: KeyEvent, is_on_button: Bool) {
+  if game.is_over { return }
   if event.ctrl or event.meta or event.alt or (is_on_button and event.key == "Enter") { return }
   if @listener.press(event, commands) is some(key) {
     // A key that's held down mustn't let in one wave after another.

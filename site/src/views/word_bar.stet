@@ -5,6 +5,8 @@ import ../rules/night { dark_districts }
 import ../state/game
 import ../state/keys
 import ../state/selection
+import ../state/sheets
+import ./report
 
 // The first few waves each teach one thing.
 const lessons: List<Text> = [
@@ -15,10 +17,24 @@ const lessons: List<Text> = [
 ]
 
 pub view WordBar() {
+  if game.is_over { <Aftermath/> } else { <Controls/> }
+}
+
+view Aftermath() {
+  <div class="word-bar">
+    <button on.click={sheets.open(:report)}><Icon name={icons.clipboard_list}/>"Report"</button>
+    <div class="readout" role="status"><p>"{report.headline()}."</p></div>
+    <button class="primary" on.click={sheets.open(:new_night)}>
+      <Icon name={icons.moon_star}/>"Play again"
+    </button>
+  </div>
+}
+
+view Controls() {
   <div class="word-bar">
     <button
       aria-label="Hint, {game.night.hints_left} left"
-      disabled={game.is_over or not game.has_hint}
+      disabled={not game.has_hint}
       on.click={
         selection.show_hint()
         keys.focus_bay()
@@ -28,7 +44,6 @@ pub view WordBar() {
       "Hint {game.night.hints_left}"
     </button>
     <button
-      disabled={game.is_over}
       on.click={
         selection.let_wave_in()
         if event.click_count > 0 { keys.focus_bay() }

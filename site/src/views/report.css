@@ -1,0 +1,37 @@
+.total {
+  color: var(--dim);
+}
+
+.total strong {
+  color: var(--lamp);
+  font-size: 3rem;
+  line-height: 1;
+}
+
+dl {
+  display: grid;
+  gap: 0;
+}
+
+dl div {
+  display: flex;
+  justify-content: space-between;
+  gap: 12px;
+  padding-block: 7px;
+  border-top: 1px solid var(--line);
+}
+
+dt,
+dd {
+  margin: 0;
+}
+
+dt {
+  color: var(--dim);
+  font-weight: 400;
+}
+
+dd {
+  font-weight: 600;
+  text-align: right;
+}

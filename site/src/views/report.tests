@@ -1,0 +1,81 @@
+import json
+import test_tabs { BrowserTab, css, role, wait }
+import ../playing { dark_districts, drag, face, oasis, open_game, piles, readout, type_keys }
+import ../rules/night { Move }
+import ../rules/search
+import ../rules/shift { Shift }
+
+with test_tabs
+
+// Six pumps for two waves use up all the town's patience.
+fn cause_blackout(tab: BrowserTab) {
+  for _ in 0..2 {
+    type_keys(tab, "123456")
+    tab.press("down")
+  }
+}
+
+test "a blackout darkens the whole town, and is reported" {
+  set_time_limit(2m)
+  tab = open_game()
+  drag(tab, face)
+  drag(tab, oasis)
+  cause_blackout(tab)
+  wait(2s)
+  expect dark_districts(tab).size == 9 and tab.is_disabled("Shut pump 1")
+  wait(1s)
+  expect tab.texts(css("dialog h2, .total")) == ["Blackout at 23:20", "230 your best on this tide"]
+  expect tab.texts(css("dialog dl div"))[0] == "Best word OASIS, for 150"
+  tab.click("Copy result")
+  expect tab.copied()
+    == "Jellyfish at the Intake: Neap tide, swarm 20270301\nBlackout at 23:20.\n230 points, 9 of 48 rescued"
+}
+
+test "nothing can be played once the night is over" {
+  tab = open_game()
+  cause_blackout(tab)
+  wait(3s)
+  tab.click("See the bay")
+  before = piles(tab)
+  drag(tab, face)
+  type_keys(tab, "rid")
+  tab.press("down")
+  expect piles(tab) == before and readout(tab) == "Blackout at 22:40."
+  tab.click("Report")
+  expect tab.is_visible(role(:dialog))
+}
+
+test "dawn adds the patience that's left to the words" {
+  set_time_limit(2m)
+  var shift = Shift { tide: :neap, seed: 5 }
+  for _ in 0..23 {
+    shift.moves.push(
+      if search.best_word(shift.replay().bay) is some(chain) { :lift(chain) } else { Move.wait }
+    )
+  }
+
+  tab = open_game()
+  tab.store(:local, "shift", json.encode(shift))
+  expect tab.is_visible("1 wave left")
+  type_keys(tab, "12")
+  tab.press("down")
+  wait(3s)
+  words = shift.replay().hauls.sum(haul => haul.points)
+  expect tab.texts(css("dialog h2, .total strong"))
+    == ["The lights stayed on until dawn", (words + 250).with_commas()]
+  expect tab.texts(css("dialog dl div"))[0] == "Patience left 10 × 25 = 250"
+}
+
+test "a worse night leaves the record standing" {
+  set_time_limit(2m)
+  tab = open_game()
+  drag(tab, face)
+  cause_blackout(tab)
+  wait(3s)
+  tab.click("Another night")
+  expect tab.texts(css(".tides b")) == ["Best 80"]
+  tab.click("Neap tide")
+  cause_blackout(tab)
+  wait(3s)
+  expect tab.texts(css(".total")) == ["0 your best is 80"]
+}
