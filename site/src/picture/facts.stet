@@ -10,4 +10,5 @@ pub data Facts {
   traced: List<Jelly>,
   is_word: Bool,
   forecast: Forecast,
+  is_stormy: Bool = false,
 }

@@ -25,6 +25,7 @@ pub fn draw(pen: Pen, pixel_ratio: F64, facts: Facts, motion: Motion) {
   rescue.draw_boat(pen, layout, facts.night.bay.rescued, motion.time)
   streams.draw(pen, facts, motion)
   quays.draw(pen, layout)
+  if facts.is_stormy { sea.draw_rain(pen, layout, motion.time) }
   station.draw(pen, layout, facts.night.bay, motion)
   streams.draw_forecast(pen, facts, motion)
   shoal.draw(pen, facts, motion)

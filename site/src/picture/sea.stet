@@ -1,6 +1,6 @@
 // The sky and the open water, which go from dusk through the night to dawn.
 import browser
-import ./brush { Color, Pen, color, disc, glow, ramp, scatter, set_fade }
+import ./brush { Color, Pen, color, disc, glow, outline, ramp, scatter, set_fade }
 import ./layout { Layout, Point, horizon_y, mix }
 
 // `hour` runs from 0 at dusk to 1 at dawn.
@@ -91,4 +91,17 @@ fn draw_water(pen: Pen, layout: Layout, hour: F64, time: F64) {
     pen.fill_style = color(0xbcd8ff).css(0.06 + 0.05 * (time + F64(ripple)).sin())
     pen.fill_rect(x, horizon_y + 6.0 + 170.0 * nearness * nearness, 14.0 + 40.0 * nearness, 1.2)
   }
+}
+
+pub fn draw_rain(pen: Pen, layout: Layout, time: F64) {
+  pen.begin_path()
+  for drop in 0..140 {
+    fall = (scatter(drop, 11) + time * (1.1 + 0.5 * scatter(drop, 12))).floor_mod(1.0)
+    x = (2.0 * scatter(drop, 13) - 1.0) * (layout.half_width() + 60.0) - 120.0 * (fall - 0.5)
+    y = mix(layout.top(), 0.0, fall)
+    pen.move_to(x, y)
+    pen.line_to(x - 4.0, y + 22.0)
+  }
+
+  outline(pen, "rgb(200 220 255 / 0.22)", 1.0)
 }

@@ -18,6 +18,7 @@ live facts = Facts {
   traced: selection.jellies,
   is_word: selection.haul is not none,
   forecast: selection.forecast,
+  is_stormy: game.shift.tide == :storm and not game.is_over,
 }
 
 fn animate(canvas: HTMLCanvasElement) {

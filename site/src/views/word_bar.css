@@ -1,5 +1,6 @@
 .word-bar {
   grid-area: bar;
+  position: relative;
   display: flex;
   justify-content: center;
   gap: 12px;
@@ -12,44 +13,17 @@ button {
   height: auto;
 }
 
+.fuse {
+  position: absolute;
+  top: -3px;
+  height: 5px;
+  border-radius: 9px;
+  background: var(--lamp);
+}
+
+.wait,
 .lift {
   min-width: 7rem;
-}
-
-.readout {
-  flex: 0 1 30rem;
-  display: grid;
-  place-content: center;
-  min-width: 0;
-  padding-inline: 10px;
-  border-radius: var(--radius);
-  background: #050d1a;
-  text-align: center;
-  line-height: 1.25;
-  overflow: hidden;
-}
-
-.tip {
-  color: var(--dim);
-}
-
-.complaint {
-  color: var(--alarm);
-}
-
-.word strong {
-  font-size: 1.75rem;
-  letter-spacing: 0.12em;
-  overflow-wrap: anywhere;
-}
-
-.word.is-word {
-  color: var(--mint);
-  font-weight: 700;
-}
-
-.golden {
-  color: var(--lamp);
 }
 
 @media (max-width: 700px), (max-height: 539px) {
@@ -59,22 +33,12 @@ button {
   }
 
   button,
+  .wait,
   .lift {
     flex-direction: column;
     gap: 2px;
-    min-width: 46px;
+    min-width: 54px;
     padding: 0 5px;
     font-size: 0.7rem;
-  }
-
-  .readout {
-    padding-inline: 5px;
-    font-size: 0.72rem;
-    line-height: 1.15;
-  }
-
-  .word strong {
-    font-size: 1.3rem;
-    letter-spacing: 0.06em;
   }
 }

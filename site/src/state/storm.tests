@@ -1,0 +1,53 @@
+import test_tabs { BrowserTab, css, wait }
+import ../playing { open_game, readout, tap }
+
+with test_tabs
+
+fn open_storm() -> BrowserTab {
+  tab = open_game()
+  tab.resize(390, 600)
+  tab.click("New night")
+  tab.click("Storm")
+  tab
+}
+
+fn waves_left(tab: BrowserTab) -> Text { tab.texts(css(".night span")).join("") }
+
+test "once the storm has begun, a wave comes every 15 seconds, and spares the chain" {
+  set_time_limit(2m)
+  tab = open_storm()
+  wait(17s)
+  expect waves_left(tab) == "24 waves left"
+  tab.click("Let it in")
+  tap(tab, [(4, 0)])
+  traced = readout(tab)
+  wait(14s)
+  expect waves_left(tab) == "23 waves left"
+  wait(2s)
+  expect waves_left(tab) == "22 waves left" and readout(tab) == traced
+}
+
+test "each wave winds the clock back, and a dialog or a hidden tab stops it" {
+  set_time_limit(2m)
+  tab = open_storm()
+  tab.click("Let it in")
+  wait(10s)
+  tab.click("Let it in")
+  expect tab.texts(css(".seconds")) == ["15 s"]
+  tab.click("New night")
+  wait(16s)
+  tab.click("Back to the bay")
+  tab.hide()
+  wait(1m)
+  tab.show()
+  wait(10s)
+  expect waves_left(tab) == "22 waves left"
+}
+
+test "the other tides wait for ever" {
+  set_time_limit(2m)
+  tab = open_game()
+  tab.click("Let it in")
+  wait(17s)
+  expect waves_left(tab) == "23 waves left"
+}
