@@ -77,6 +77,8 @@ dialog h2 {
 .quay { display: contents }
 .dashboard h1 { grid-area: title; align-self: center }
 .dashboard .tools { grid-area: tools; display: flex; gap: 2px; justify-self: end }
+.tools button { padding-inline: 8px; font-size: 0.8rem }
+.tools span { display: none }
 .dashboard .night { grid-area: night }
 .dashboard .patience { grid-area: patience }
 .dashboard .score { grid-area: score; text-align: right }
@@ -131,6 +133,7 @@ dialog h2 {
   .dashboard h1 span { display: block; font-size: 0.62em }
   .dashboard .score { --figure-size: clamp(1.5rem, 5.6dvh, 3.6rem); text-align: left }
   .dashboard .tools { margin: auto 0 -1dvh -8px }
+  .tools span { display: inline }
   .game .dashboard .hauls { display: flex }
 }
 

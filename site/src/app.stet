@@ -3,6 +3,7 @@ import widgets/tooltips { Tooltips }
 import ./state/keys
 import ./state/sheets
 import ./views/gauges { Hauls, Ledger, NightGauge, PatienceGauge, ScoreGauge }
+import ./views/help { Help }
 import ./views/new_night { NewNight }
 import ./views/report { Report }
 import ./views/stage { Stage }
@@ -29,6 +30,7 @@ view Page() {
     <Stage/>
     <WordBar/>
     match sheets.shown {
+      some(:help) => <Help/>
       some(:new_night) => <NewNight/>
       some(:report) => <Report/>
       none => {}

@@ -1,7 +1,7 @@
 // Which dialog is open, if any.
 import ./game
 
-pub type Sheet = new_night | report
+pub type Sheet = help | new_night | report
 
 pub var shown: Sheet? = none
 

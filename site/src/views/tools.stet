@@ -4,13 +4,14 @@ import ../state/sheets
 
 pub view Tools() {
   <div class="tools">
-    <button
-      class="ghost icon"
-      aria-label="New night"
-      data-tip="New night"
-      on.click={sheets.open(:new_night)}
-    >
-      <Icon name={icons.moon_star}/>
-    </button>
+    <Tool label="How to play" icon={icons.circle_question_mark} on.press={sheets.open(:help)}/>
+    <Tool label="New night" icon={icons.moon_star} on.press={sheets.open(:new_night)}/>
   </div>
+}
+
+// There's only room for the label on a wide screen.
+view Tool(label: Str, icon: icons.Drawing, on.press) {
+  <button class="ghost" aria-label={label} on.click={on.press()}>
+    <Icon name={icon}/><span>{label}</span>
+  </button>
 }

@@ -1,0 +1,41 @@
+// The dialog that explains the game.
+import icons { Icon }
+import widgets/dialog { Dialog }
+import widgets/shortcuts
+import ../rules/night { full_patience, points_for_patience }
+import ../rules/swarm { wave_count }
+import ../state/keys
+import ../state/sheets
+
+pub view Help() {
+  <Dialog aria-label="How to play" on.close={sheets.close()}>
+    <h2 tabindex="-1" autofocus>"Keep the town lit until dawn"</h2>
+    <p class="muted">
+      "Jellyfish are piling against the power station's water screens, and {wave_count} waves of them will come tonight."
+    </p>
+    <ul>
+      <Point title="Spell to rescue." icon={icons.spline}>
+        "Drag or tap through three or more touching jellyfish, using each once. Long words score far more, and gold doubles a word."
+      </Point>
+      <Point title="Gaps draw the swarm." icon={icons.waves}>
+        "Each word lets a wave in, and the water rushes to the clearest screens. Outlines show which pile each letter will join."
+      </Point>
+      <Point title="Shut a pump to steer." icon={icons.fan}>
+        "It stays shut for one wave. A shut screen draws no water, and nor does one that's blocked by six jellyfish."
+      </Point>
+      <Point title="Mind the town." icon={icons.lightbulb_off}>
+        "Each idle pump darkens a district, which costs one of the town's {full_patience} patience a wave. At none, it's a blackout. Every letter after a word's fourth wins one back, and each is worth {points_for_patience} at dawn."
+      </Point>
+    </ul>
+    <details>
+      <summary>"With a keyboard"</summary>
+      <p>"Type a word to trace it, and press 1 to 9 for the pumps."</p>
+      <shortcuts.Sheet commands={keys.commands}/>
+    </details>
+    <footer><button class="primary" on.click={sheets.close()}>"Back to the bay"</button></footer>
+  </Dialog>
+}
+
+view Point(title: Str, icon: icons.Drawing, children: view()) {
+  <li><Icon name={icon}/><p><strong>{title}</strong> " " children()</p></li>
+}

@@ -1,0 +1,13 @@
+import test_tabs { css, role }
+import ../playing { open_game }
+
+with test_tabs
+
+test "the help lists the keys, and Escape closes it" {
+  tab = open_game()
+  tab.click("How to play")
+  tab.click("With a keyboard")
+  expect tab.has_text(css("dl.shortcuts"), "Let the wave in")
+  tab.press("escape")
+  expect not tab.is_visible(role(:dialog))
+}
