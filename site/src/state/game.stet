@@ -6,6 +6,7 @@ import ../rules/shift { Shift }
 import ../rules/swarm { Seed, Tide }
 import ./records
 import ./selection
+import ./sound
 
 var first_shift = Shift { tide: :neap, seed: todays_seed() }
 
@@ -32,7 +33,17 @@ pub fn play(move: Move) -> Bool {
   if not trial.play(move) { return false }
   @saved.set(Shift { ..@shift, moves: @shift.moves + [move] })
   if trial.ending() is not none { records.enter(@shift.tide, trial.score()) }
+  announce(move)
   true
+}
+
+fn announce(move: Move) {
+  match move {
+    :lift(cells) => sound.lifted(cells.size)
+    :wait => sound.wave()
+    :switch_pump(lane) => sound.pump(@night.bay.is_shut[lane])
+    :spend_hint => {}
+  }
 }
 
 pub fn pay_for_hint() {

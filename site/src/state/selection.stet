@@ -6,6 +6,7 @@ import ../rules/night { haul_of }
 import ../rules/search
 import ../rules/tracing { Trace }
 import ./game
+import ./sound
 
 var trace = Trace()
 
@@ -26,16 +27,24 @@ pub fn clear() {
   @complaint = none
 }
 
-pub fn press(cell: Cell) {
-  @trace.press(cell)
+pub fn press(cell: Cell) { change_trace((edit it) => it.press(cell)) }
+
+pub fn slide_to(cell: Cell) { change_trace((edit it) => it.slide_to(cell)) }
+
+pub fn drop_last() { change_trace((edit it) => it.drop_last()) }
+
+fn change_trace(change: fn(edit Trace)) {
+  var changed = copy @trace
+  change(edit changed)
   @complaint = none
+  if changed == @trace { return }
+  @trace = changed
+  sound.link(@cells.size)
 }
 
-pub fn slide_to(cell: Cell) { @trace.slide_to(cell) }
-
-pub fn drop_last() {
-  @trace.drop_last()
-  @complaint = none
+fn complain(reason: Str) {
+  @complaint = reason
+  sound.refused()
 }
 
 // The chain grows from where it is if it can, and otherwise moves to wherever the letters fit.
@@ -46,9 +55,9 @@ pub fn type_letter(letter: Str) {
   if (chains.first_where(chain => chain.starts_with(so_far)) else chains.first()) is some(chain) {
     choose(chain)
   } else if so_far.is_empty() {
-    @complaint = "There's no {wanted.upper_ascii()} on the screens."
+    complain("There's no {wanted.upper_ascii()} on the screens.")
   } else {
-    @complaint = "No chain spells {wanted.upper_ascii()}."
+    complain("No chain spells {wanted.upper_ascii()}.")
   }
 }
 
@@ -59,32 +68,29 @@ pub fn move_to_other_chain() {
 
 pub fn show_hint() {
   if not game.has_hint {
-    @complaint = "There are no hints left tonight."
+    complain("There are no hints left tonight.")
   } else if search.best_word(game.night.bay) is some(chain) {
     game.pay_for_hint()
     choose(chain)
   } else {
-    @complaint = "There's no word to find. Let the next wave in."
+    complain("There's no word to find. Let the next wave in.")
   }
 }
 
 fn choose(chain: [Cell]) {
-  @trace = Trace.of(chain) else panic("the search found a broken chain")
-  @complaint = none
+  change_trace((edit it) => it = Trace.of(chain) else panic("the search found a broken chain"))
 }
 
 pub fn lift() {
-  if @cells.is_empty() { return }
-  objection = match game.night.bay.flaw(@cells) {
-    some(:too_short) => some("A word needs at least three letters.")
-    some(:not_a_word) => some("{@letters.upper_ascii()} isn't in the word list.")
-    some(:broken_chain) => some("Those jellyfish don't touch.")
-    none => none
-  }
-
-  if objection is none { _ = game.play(:lift(@cells)) }
+  (chain, word) = (copy @cells, @letters.upper_ascii())
+  if chain.is_empty() { return }
   clear()
-  @complaint = objection
+  match game.night.bay.flaw(chain) {
+    none => _ = game.play(:lift(chain))
+    some(:too_short) => complain("A word needs at least three letters.")
+    some(:not_a_word) => complain("{word} isn't in the word list.")
+    some(:broken_chain) => complain("Those jellyfish don't touch.")
+  }
 }
 
 pub fn switch_pump(lane: Lane) {
