@@ -33,6 +33,15 @@ fn ease(value: F64, target: F64, rate: F64, seconds: F64) -> F64 {
   mix(value, target, 1.0 - (-rate * seconds).exp())
 }
 
+// For someone who has asked for less motion: everything goes straight to its place, and stays still.
+pub fn Motion.settle(edit self, facts: Facts) {
+  @advance(facts, 60.0)
+  @flights = []
+  @time = 0.0
+  @flow = 0.0
+  @turns.fill(0.0)
+}
+
 pub fn Motion.advance(edit self, facts: Facts, seconds: F64) {
   @time += seconds
   @hour = ease(@hour, F64(facts.night.waves_landed) / F64(wave_count), 1.5, seconds)

@@ -28,7 +28,12 @@ fn animate(canvas: HTMLCanvasElement) {
   loop {
     now = await Window.next_frame()
     pixel_ratio = fit(canvas)
-    motion.advance(@facts, (now - last_frame) / 1000.0)
+    if Window.matches_media("(prefers-reduced-motion: reduce)") {
+      motion.settle(@facts)
+    } else {
+      motion.advance(@facts, (now - last_frame) / 1000.0)
+    }
+
     scene.draw(pen, pixel_ratio, @facts, motion)
     last_frame = now
   }

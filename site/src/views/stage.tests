@@ -52,3 +52,13 @@ test "tracing a word draws the wave toward its gap, and lifting it keeps that pr
   expect piles(tab)[6..]
     == ["Screen 7: golden P U S C", "Screen 8: H T P golden X", "Screen 9: E G"]
 }
+
+test "with reduced motion, a wave is in its place at the next frame" {
+  tab = open_game()
+  tab.set_reduced_motion(true)
+  tab.set_frame_rate(20)
+  wait(500ms)
+  tab.click("Let it in")
+  wait(100ms)
+  expect painted(tab, (5, 3)) == "golden"
+}
