@@ -6,7 +6,7 @@
   --background: #0b1424;
   --card: #111d33;
   --popover: #111d33;
-  --line: #263955;
+  --border: #263955;
   --dim: #9db1cc;
   --lamp: #ffd77a;
   --mint: #8cf5c8;
@@ -47,8 +47,12 @@ dialog {
   --ledger-size: 1.7em;
 }
 
+dialog::backdrop {
+  background: rgb(4 10 22 / 0.3);
+}
+
 dialog h2 {
-  font-size: 1.6rem;
+  font: 700 1.75rem/1.1 var(--font-heading);
 }
 
 /* On a phone, the figures are in a strip above the picture. */
@@ -134,7 +138,12 @@ dialog h2 {
   .dashboard .score { --figure-size: clamp(1.5rem, 5.6dvh, 3.6rem); text-align: left }
   .dashboard .tools { margin: auto 0 -1dvh -8px }
   .tools span { display: inline }
-  .game .dashboard .hauls { display: flex }
+
+  .game .dashboard .hauls {
+    display: flex;
+    padding-bottom: 14px;
+    mask: linear-gradient(to top, transparent, black 16px);
+  }
 }
 
 /* On a phone that's held sideways, the picture gets the whole height. */

@@ -29,7 +29,7 @@ h2 {
 .track div,
 .lamps i {
   border-radius: 9px;
-  background: var(--line);
+  background: var(--border);
 }
 
 .track div {

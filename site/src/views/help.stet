@@ -24,7 +24,8 @@ pub view Help() {
         "It stays shut for one wave. A shut screen draws no water, and nor does one that's blocked by six jellyfish."
       </Point>
       <Point title="Mind the town." icon={icons.lightbulb_off}>
-        "Each idle pump darkens a district, which costs one of the town's {full_patience} patience a wave. At none, it's a blackout. Every letter after a word's fourth wins one back, and each is worth {points_for_patience} at dawn."
+        "Each idle pump darkens a district, and costs one patience a wave. Lose all {full_patience} and it's a blackout. "
+        "Each letter after a word's fourth wins one back. What's left at dawn scores {points_for_patience} apiece."
       </Point>
     </ul>
     <details>

@@ -3,6 +3,7 @@
 }
 
 .total strong {
+  display: block;
   color: var(--lamp);
   font-size: 3rem;
   line-height: 1;
@@ -11,14 +12,16 @@
 dl {
   display: grid;
   gap: 0;
+  margin-top: 16px;
 }
 
 dl div {
   display: flex;
   justify-content: space-between;
+  align-items: baseline;
   gap: 12px;
   padding-block: 7px;
-  border-top: 1px solid var(--line);
+  border-top: 1px solid var(--border);
 }
 
 dt,

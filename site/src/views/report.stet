@@ -44,7 +44,11 @@ pub view Report() {
       if best_haul(game.night) is some(haul) { <HaulLine label="Best word" haul={haul}/> }
       if @missed is some(haul) { <HaulLine label="The one that got away" haul={haul}/> }
     </dl>
-    if not game.night.hauls.is_empty() { <Hauls/> }
+    if not game.night.hauls.is_empty() {
+      <details>
+        <summary>{game.night.hauls.size.with_noun("word", "words")} " lifted"</summary><Hauls/>
+      </details>
+    }
     <footer>
       <button on.click={sheets.close()}>"See the bay"</button>
       <button on.click={await copy_result()}>{@copy_label}</button>

@@ -5,7 +5,7 @@
   justify-content: center;
   gap: 12px;
   padding: 8px 12px;
-  border-top: 1px solid var(--line);
+  border-top: 1px solid var(--border);
 }
 
 button {
