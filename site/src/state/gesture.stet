@@ -28,7 +28,7 @@ pub fn begin(pointer: Int, point: Point) {
   if game.is_over { return }
   if @gesture is some(held) and held.pointer != pointer { return }
   cell = cell_near(point, press_reach) else {
-    selection.clear()
+    selection.press_open_water()
     return
   }
 

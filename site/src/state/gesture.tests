@@ -58,9 +58,19 @@ test "taps build a word, which the button or a second tap lifts" {
   expect readout(tab) == "FACE lifted for 80." and tab.is_disabled("Lift")
 }
 
-test "a tap on open water lets the chain go" {
+test "a tap on open water lets the chain go, and one on an outline is explained" {
   tab = open_game()
   tap(tab, face + [(5, 5)])
+  expect readout(tab) == invitation
+  tap(tab, [(5, 3)])
+  expect readout(tab) == "Only jellyfish that are stuck in the piles can be traced."
+}
+
+test "Escape in the middle of a drag gives the word up" {
+  tab = open_game()
+  hold(tab, face)
+  tab.press("escape")
+  tab.pointer_up()
   expect readout(tab) == invitation
 }
 

@@ -13,7 +13,8 @@ var trace = Trace()
 // Why the last thing that the player tried didn't work.
 pub var complaint: Text? = none
 
-pub live cells = @trace.cells
+// A storm can end the night in the middle of a word.
+pub live cells: List<Cell> = if game.is_over { [] } else { @trace.cells }
 pub live jellies = @cells.filter_map(cell => game.night.bay.jelly_at(cell))
 pub live letters = spelling(@jellies)
 
@@ -28,6 +29,10 @@ pub fn clear() {
 }
 
 pub fn press(cell: Cell) { change_trace((edit it) => it.press(cell)) }
+
+pub fn press_open_water() {
+  if @cells.is_empty() { complain("Only jellyfish that are stuck in the piles can be traced.") } else { clear() }
+}
 
 pub fn slide_to(cell: Cell) { change_trace((edit it) => it.slide_to(cell)) }
 
