@@ -1,0 +1,43 @@
+import json
+import test_tabs { css, open_blank_tab }
+import ../playing { drag, face, oasis, open_game, piles, readout, tap }
+import ../rules/grid { Cell }
+
+with test_tabs
+
+test "two tabs play one night, and a move in one lets go of the other's chain" {
+  set_time_limit(2m)
+  (first, second) = (open_game(), open_game())
+  tap(second, face)
+  drag(first, face)
+  expect readout(second) == "FACE lifted for 80." and second.is_disabled("Lift")
+  drag(second, oasis)
+  expect first.texts(css(".hauls li")) == ["OASIS 150", "FACE 80"] and piles(first) == piles(second)
+}
+
+test "a save that's been tampered with can't break a rule" {
+  tab = open_blank_tab()
+  tab.set_frame_rate(2)
+
+  // The first is unreadable. The second lifts RID from three jellyfish that don't touch.
+  rid = [Cell { lane: 4, row: 0 }, Cell { lane: 0, row: 1 }, Cell { lane: 4, row: 2 }]
+  cheat = json.encode(Shift { tide: :neap, seed: 20270301, moves: [:lift(rid)] })
+  tab.store(:local, "shift", each(`{"tide":"neap","seed":-4}`, cheat))
+  tab.visit("/")
+  expect tab.texts(css(".ledger b")) == ["39", "3", "36", "0"]
+}
+
+test "the game can still be played when nothing can be saved" {
+  tab = open_game()
+  tab.set_storage_full(true)
+  drag(tab, face)
+  drag(tab, oasis)
+  expect tab.texts(css(".hauls li")) == ["OASIS 150", "FACE 80"]
+}
+
+test "nothing breaks under random clicks and keys" {
+  set_time_limit(3m)
+  tab = open_game()
+  tab.run_random_steps(60)
+  expect tab.count(css(".piles li")) == 9
+}
