@@ -33,7 +33,8 @@ fn ease(value: F64, target: F64, rate: F64, seconds: F64) -> F64 {
   mix(value, target, 1.0 - (-rate * seconds).exp())
 }
 
-// For someone who has asked for less motion: everything goes straight to its place, and stays still.
+// For someone who has asked for less motion: everything goes straight to its place, and stays
+// still.
 pub fn Motion.settle(edit self, facts: Facts) {
   @advance(facts, 60.0)
   @flights = []

@@ -77,6 +77,8 @@ pub fn Bay.surge(edit self) {
     if (old self).draw(lane) == 0 { @piles[lane] == old @piles[lane] }
   }
 
+  // A wave only adds to the tops of the piles.
+  claim every lane in 0..lane_count { @piles[lane].starts_with(old @piles[lane]) }
   claim @drifting.is_empty() or every lane in 0..lane_count { @draw(lane) == 0 }
   claim @arrived == old @arrived and @rescued == old @rescued and @is_shut == old @is_shut
 
@@ -134,6 +136,17 @@ pub fn Bay.lift(edit self, cells: [Cell]) fails Flaw {
   claim if succeeds {
     every lane in 0..lane_count {
       @piles[lane].size == old @piles[lane].size - cells.count(cell => cell.lane == lane)
+    }
+  }
+
+  // Every gap that's opened at a running pump draws harder, and no other screen's draw changes.
+  claim if succeeds {
+    every lane in 0..lane_count {
+      if cells.any(cell => cell.lane == lane) and not @is_shut[lane] {
+        @draw(lane) > (old self).draw(lane)
+      } else {
+        @draw(lane) == (old self).draw(lane)
+      }
     }
   }
 

@@ -95,8 +95,29 @@ pub fn Night.play(edit self, move: Move) -> Bool {
     else => @bay.rescued == old @bay.rescued
   }
 
-  // Trying out the pumps costs nothing until a wave comes.
-  claim if @waves_landed == old @waves_landed { @patience == old @patience }
+  // Each dark district costs one patience when a wave lands. A screen that the word clears isn't
+  // dark any longer, but a shut pump is always paid for.
+  spec owed = dark_districts(old @bay)
+  claim if result {
+    match move {
+      :wait => @patience == max(old @patience - owed, 0)
+      :lift(cells) => {
+        spec still_dark = range_list(0, lane_count).count(lane => {
+          old @bay.is_shut[lane]
+            or ((old @bay).is_blocked(lane) and not cells.any(cell => cell.lane == lane))
+        })
+
+        @patience == (old @patience + max(cells.size - 4, 0) - still_dark).clamp(0, full_patience)
+      }
+      :switch_pump(_) | :spend_hint => @patience == old @patience
+    }
+  }
+
+  // A pump is only ever shut briefly.
+  claim if result and move is :lift(_) | :wait {
+    @waves_landed == old @waves_landed + 1
+      and every lane in 0..lane_count { not @bay.is_shut[lane] }
+  }
 
   if @ending() is not none { return false }
   match move {
@@ -116,17 +137,10 @@ pub fn Night.play(edit self, move: Move) -> Bool {
 }
 
 fn Night.land_wave(edit self, earned: Size) {
-  // Each dark district costs one point of patience.
-  claim @patience == (old @patience + earned - dark_districts(old @bay)).clamp(0, full_patience)
-
   // A town whose lights are all on never loses patience.
   claim if every lane in 0..lane_count { (old self).bay.draw(lane) > 0 } {
     @patience >= old @patience
   }
-
-  // A pump is only ever shut briefly.
-  claim every lane in 0..lane_count { not @bay.is_shut[lane] }
-  claim @waves_landed == old @waves_landed + 1 and @bay.rescued == old @bay.rescued
 
   @patience = (@patience + earned - dark_districts(@bay)).clamp(0, full_patience)
   @bay.surge()

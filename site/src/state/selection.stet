@@ -31,7 +31,11 @@ pub fn clear() {
 pub fn press(cell: Cell) { change_trace((edit it) => it.press(cell)) }
 
 pub fn press_open_water() {
-  if @cells.is_empty() { complain("Only jellyfish that are stuck in the piles can be traced.") } else { clear() }
+  if @cells.is_empty() {
+    complain("Only jellyfish that are stuck in the piles can be traced.")
+  } else {
+    clear()
+  }
 }
 
 pub fn slide_to(cell: Cell) { change_trace((edit it) => it.slide_to(cell)) }
