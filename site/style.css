@@ -2,10 +2,11 @@
 
 @palette { color: #3fc3e8 }
 
+/* The page is always dark, by the class on its <main>. */
 :root {
-  --background: #0b1424;
-  --card: #111d33;
-  --popover: #111d33;
+  --background: light-dark(white, #0b1424);
+  --card: light-dark(white, #111d33);
+  --popover: light-dark(white, #111d33);
   --border: #263955;
   --dim: #9db1cc;
   --lamp: #ffd77a;

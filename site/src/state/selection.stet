@@ -61,7 +61,7 @@ pub fn type_letter(letter: Str) {
   wanted = @letters + letter
   chains = search.chains_spelling(game.night.bay, wanted)
   so_far = copy @cells
-  if (chains.first_where(chain => chain.starts_with(so_far)) else chains.first()) is some(chain) {
+  if chains.get(chains.find_where(chain => chain.starts_with(so_far)) else 0) is some(chain) {
     choose(chain)
   } else if so_far.is_empty() {
     complain("There's no {wanted.upper_ascii()} on the screens.")
