@@ -48,7 +48,7 @@ pub fn Motion.advance(edit self, facts: Facts, seconds: F64) {
   @hour = ease(@hour, F64(facts.night.waves_landed) / F64(wave_count), 1.5, seconds)
   @move_water(facts.forecast.draws, seconds)
   @light_town(facts.night, seconds)
-  @fly_rescued(facts.night.bay, seconds)
+  @fly_rescued(facts.night, seconds)
   @move_jellyfish(facts, seconds)
 }
 
@@ -72,14 +72,20 @@ fn Motion.move_water(edit self, draws: [Size], seconds: F64) {
   @flow += seconds * @shares.sum()
 }
 
-// A sprite whose jellyfish has been rescued joins a flight. One from another night just goes.
-fn Motion.fly_rescued(edit self, bay: Bay, seconds: F64) {
+// The latest word takes flight. Any other sprite that has left the water just goes, as after a new
+// night or several moves in another tab.
+fn Motion.fly_rescued(edit self, night: Night, seconds: F64) {
   for edit flight in @flights { flight.age += seconds }
   @flights.retain(flight => flight.age < flight_seconds)
 
-  jellies = bay.rescued.filter(jelly => @sprites.get(jelly.id)?.jelly == jelly)
-  starts = jellies.filter_map(jelly => @sprites.get(jelly.id)?.at)
-  if not jellies.is_empty() { @flights.push(Flight { jellies, starts }) }
+  bay = night.bay
+  jellies = bay.rescued.last_items(night.hauls.last()?.word.size else 0)
+  if not jellies.is_empty() and jellies.all(jelly => @sprites.get(jelly.id)?.jelly == jelly) {
+    @flights.push(Flight {
+      jellies,
+      starts: jellies.filter_map(jelly => @sprites.get(jelly.id)?.at),
+    })
+  }
 
   in_water = bay.drifting + bay.piles.flatten()
   @sprites.retain((_, sprite) => in_water.has(sprite.jelly))

@@ -23,6 +23,17 @@ test "a lifted word flies off in order, and what was above it sinks" {
   expect motion.sprites.values()[0].at.distance_to(center_of(Cell { lane: 0, row: 0 })) < 0.01
 }
 
+test "of two words that were lifted between frames, only the second flies" {
+  var night = night_with(["sea", "bay"]), motion = Motion()
+  motion.advance(facts_of(night), 1.0)
+  for lane in 0..2 {
+    expect night.play(:lift(cells([(lane, 0), (lane, 1), (lane, 2)])))
+  }
+
+  motion.advance(facts_of(night), 0.1)
+  expect motion.flights.map(flight => spelling(flight.jellies)) == ["bay"]
+}
+
 test "a new night leaves nothing of the old one" {
   var motion = Motion()
   motion.advance(facts_of(night_with(["old"])), 1.0)

@@ -40,7 +40,7 @@ fn type_character(character: Str) {
 
 fn run(key: Key) {
   match key {
-    :lift => selection.lift()
+    :lift => selection.lift_typed()
     :other_chain => selection.move_to_other_chain()
     :drop_last => selection.drop_last()
     :clear => selection.clear()

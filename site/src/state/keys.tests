@@ -25,6 +25,15 @@ test "a letter that's out of reach is refused, and the word so far is kept" {
   expect tab.is_disabled("Lift")
 }
 
+test "Enter straight after a refused letter doesn't lift the shorter word" {
+  tab = open_game()
+  type_keys(tab, "faces")
+  tab.press("enter")
+  expect readout(tab) == "FACE +80"
+  tab.press("enter")
+  expect readout(tab) == "FACE lifted for 80."
+}
+
 // OASIS can begin at either O of the second pile.
 test "the right arrow moves a word to its other chain" {
   tab = open_game()

@@ -102,6 +102,12 @@ pub fn lift() {
   }
 }
 
+// Someone who types quickly may not have seen that their last letter was refused. So the first
+// Enter after that only dismisses the complaint, and doesn't lift a shorter word than they meant.
+pub fn lift_typed() {
+  if @complaint is none { lift() } else { @complaint = none }
+}
+
 pub fn switch_pump(lane: Lane) {
   @complaint = none
   _ = game.play(:switch_pump(lane))
