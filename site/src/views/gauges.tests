@@ -19,6 +19,7 @@ test "the figures follow the words that are lifted" {
   drag(tab, oasis)
   expect gauges(tab) == ["22:40 22 waves left", "12 of 12", "230"]
   expect ledger(tab) == "45 arrived, 3 drifting, 33 stuck, 9 rescued"
+  expect tab.attribute(css(".track div"), "style") == "width: 8%;"
   expect tab.texts(css(".hauls li")) == ["OASIS 150", "FACE 80"]
 }
 

@@ -31,10 +31,13 @@ test "a blackout darkens the whole town, and is reported" {
     == "Jellyfish at the Intake: Neap tide, swarm 20270301\nBlackout at 23:20.\n230 points, 9 of 48 rescued"
 }
 
-test "nothing can be played once the night is over" {
+test "a night with no words is reported, and then nothing can be played" {
   tab = open_game()
   cause_blackout(tab)
   wait(3s)
+
+  // TANSIES starts at the golden T, and nothing was lifted, so there's no best word.
+  expect tab.texts(css("dialog dl div")) == ["The one that got away TANSIES, for 700"]
   tab.click("See the bay")
   before = piles(tab)
   drag(tab, face)

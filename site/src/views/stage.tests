@@ -1,6 +1,8 @@
 import test_tabs { BrowserTab, wait }
-import ../picture/layout { place_in }
-import ../playing { color_at, face, hold, landings, open_game, painted, piles }
+import ../picture/layout { Point, lane_x, place_in, pump_y }
+import ../playing {
+  color_at, dark_districts, face, hold, landings, open_game, painted, piles, readout, type_keys,
+}
 
 with test_tabs
 
@@ -61,4 +63,35 @@ test "with reduced motion, a wave is in its place at the next frame" {
   tab.click("Let it in")
   wait(100ms)
   expect painted(tab, (5, 3)) == "golden"
+}
+
+test "outlines stack up in one lane, and the screen that they fill is blocked" {
+  tab = open_game()
+  type_keys(tab, "12345689")
+  wait(2s)
+  expect [3, 4, 5].all(row => has_outline(tab, (6, row)))
+  tab.click("Let it in")
+  wait(2s)
+  ring = color_at(tab, Point { x: lane_x(6), y: pump_y + 21.0 })
+  expect ring.r > 200 and ring.g < 130
+  expect dark_districts(tab) == [7]
+  expect readout(tab) == "The lights are out in Mill Lane, which costs 1 patience a wave."
+}
+
+// The darkest of three points, in case a streak or a dot is passing one.
+fn water_brightness(tab: BrowserTab, lane: Int) -> Int {
+  [-12.0, 6.0, 12.0]
+      .map(aside => color_at(tab, Point { x: lane_x(lane) + aside, y: -270.0 }).g)
+      .min()
+    else 0
+}
+
+test "the water is brightest where the draw is strongest, and dark at a shut screen" {
+  tab = open_game()
+  wait(2s)
+  (strong, weak) = (water_brightness(tab, 6), water_brightness(tab, 2))
+  expect strong > weak + 10
+  tab.click("Shut pump 7")
+  wait(2s)
+  expect water_brightness(tab, 6) < weak - 5
 }
