@@ -35,7 +35,7 @@ view Controls() {
       }
     >
       <Icon name={icons.lightbulb}/>
-      "Hint {game.night.hints_left}"
+      "Hint ×{game.night.hints_left}"
     </button>
     <button
       class="wait"
