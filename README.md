@@ -27,14 +27,15 @@ progress and your best scores are kept in the browser. "How to play" lists the k
 
 ## The rules that it keeps
 
-These are proved, for every bay and every move:
+These are proved for every bay and every move, of any call that returns:
 
 - **A word is an unbroken chain.** Jellyfish can be lifted exactly when there are three or more, all
   stuck, each touching the one before, none used twice, and the word list accepts them. Those
   jellyfish are rescued, none is rescued in any other way, and a refused move changes nothing.
-  Reading their letters and looking those up in the list is only tested.
+  Reading their letters, looking those up in the list, and that cells which touch are drawn
+  touching are only tested.
 - **A fully blocked or closed screen draws no water,** and no jellyfish lands on it. Every other
-  screen does draw, and a jellyfish is left drifting after a wave only if no screen does.
+  screen does draw, and a wave leaves jellyfish behind in the bay only if no screen does.
 - **Every jellyfish that has arrived is in exactly one place:** drifting, stuck or rescued. The
   three counts add up to the arrivals.
 - **Gaps draw the swarm.** Of two running screens, the clearer draws more. A word raises the draw of
