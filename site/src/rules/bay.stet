@@ -104,6 +104,9 @@ pub fn Bay.jellies_at(self, cells: [Cell]) -> List<Jelly> {
 }
 
 fn Bay.spells_word(self, cells: [Cell]) -> Bool {
+  proved require cells.all(cell => @has_jelly(cell))
+  claim result == words.is_listed(cells.map(cell => u8(@piles[cell.lane][cell.row].letter)))
+
   words.is_word(spelling(cells.filter_map(cell => @jelly_at(cell))))
 }
 
@@ -116,13 +119,14 @@ pub fn Bay.flaw(self, cells: [Cell]) -> Flaw? {
   none
 }
 
-// Only jellyfish that touch in an unbroken chain can form a word, and each is used once.
+// Only jellyfish that touch in an unbroken chain can form a word, and each is used once. This reads
+// their letters and the word list for itself, so that it shares no lookup with the code.
 pub spec fn Bay.can_lift(self, cells: [Cell]) -> Bool {
   cells.size >= 3
     and grid.is_unbroken(cells)
     and grid.has_no_repeats(cells)
     and cells.all(cell => @has_jelly(cell))
-    and @spells_word(cells)
+    and words.is_listed(cells.map(cell => u8(@piles[cell.lane][cell.row].letter)))
 }
 
 // Lifts a word away. The water presses what's left of each pile back against its screen.

@@ -68,3 +68,10 @@ test "lifting from a blocked screen lets it draw again" {
   bay.lift(cells([(0, 0), (0, 1), (0, 2)]))
   expect bay.draw(0) == 27
 }
+
+test "a long chain has to be a word too" {
+  along_the_screens = List.filled_by(9, lane => Cell { lane, row: 0 })
+  bay = bay_with(["d", "r", "i", "f", "t", "i", "n", "g", "z"])
+  expect [5, 6, 7, 8, 9].map(size => bay.flaw(along_the_screens[..size]))
+    == [none, some(:not_a_word), some(:not_a_word), none, some(:not_a_word)]
+}

@@ -13,6 +13,8 @@ pub fn Jelly.is_vowel(self) -> Bool { @letter is 'a' | 'e' | 'i' | 'o' | 'u' }
 pub fn Jelly.capital(self) -> Text { "{Char(@letter)}".upper_ascii() }
 
 pub fn spelling(jellies: [Jelly]) -> Text {
+  claim result.bytes == jellies.map(jelly => u8(jelly.letter))
+
   var letters = ""
   for jelly in jellies { letters.push(jelly.letter) }
   letters

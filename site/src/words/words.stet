@@ -19,13 +19,35 @@ const others: Str = embed "others.txt"
 
 const all: List<Text> = every_form()
 
-pub fn is_word(letters: Str) -> Bool { all.get(first_from(letters)) == letters }
+// The lookups depend on this, which the build works out.
+const is_in_order: Bool = all.is_sorted()
 
-pub fn begins_word(letters: Str) -> Bool {
-  all.get(first_from(letters)) is some(word) and word.starts_with(letters)
+// Whether the letters are anywhere in the list.
+pub spec fn is_listed(letters: [u8]) -> Bool { all.any(word => word.bytes == letters) }
+
+pub fn is_word(letters: Str) -> Bool {
+  claim result == is_listed(letters.bytes)
+
+  prove is_in_order
+  first_from(all, letters) == letters
 }
 
-fn first_from(letters: Str) -> Int { all.partition_point(word => word < letters) }
+pub fn begins_word(letters: Str) -> Bool {
+  claim result == all.any(word => word.starts_with(letters))
+
+  prove is_in_order
+  first_from(all, letters) is some(word) and word.starts_with(letters)
+}
+
+// The first word that doesn't come before these letters.
+fn first_from(words: [Text], letters: Str) -> read Text? {
+  proved require words.is_sorted()
+  claim (result == letters) == words.any(word => word.bytes == letters.bytes)
+  claim (result is some(first) and first.starts_with(letters))
+    == words.any(word => word.starts_with(letters))
+
+  words.get(words.partition_point(word => word < letters))
+}
 
 fn every_form() -> List<Text> {
   var forms = Set<Text>()
