@@ -5,6 +5,8 @@ import ./grid { Cell, Lane, lane_count, lane_depth }
 import ./jelly { Drifter, Jelly, spelling }
 import ../words/words
 
+part lemmas/bay
+
 pub type Bay {
   pub readonly arrived: Int,
   pub readonly drifting: List<Jelly>,
@@ -129,12 +131,25 @@ pub spec fn Bay.can_lift(self, cells: [Cell]) -> Bool {
     and words.is_listed(cells.map(cell => u8(@piles[cell.lane][cell.row].letter)))
 }
 
+// What's left of a pile, in order, once some jellyfish are gone.
+pub spec fn without(pile: [Jelly], gone: [Jelly]) -> [Jelly] {
+  pile.filter(jelly => not gone.has(jelly))
+}
+
 // Lifts a word away. The water presses what's left of each pile back against its screen.
 pub fn Bay.lift(edit self, cells: [Cell]) fails Flaw {
+  claim never panics
   claim succeeds == (old self).can_lift(cells)
   claim if fails { identical(self, old self) }
   claim if succeeds { @rescued == old @rescued + (old self).jellies_at(cells) }
   claim @arrived == old @arrived and @drifting == old @drifting and @is_shut == old @is_shut
+
+  // The jellyfish that are left stay in their own piles, and in the same order.
+  claim if succeeds {
+    every lane in 0..lane_count {
+      @piles[lane] == without(old @piles[lane], (old self).jellies_at(cells))
+    }
+  }
 
   // Each pile loses just the cells that were traced in it.
   claim if succeeds {
@@ -156,11 +171,46 @@ pub fn Bay.lift(edit self, cells: [Cell]) fails Flaw {
 
   if @flaw(cells) is some(flaw) { fail flaw }
   word = @jellies_at(cells)
-  for i, cell in cells { @rescue(cell.lane, word[i]) }
+  for i, cell in cells {
+    invariant every lane in 0..lane_count { @piles[lane] == without(old @piles[lane], word[..i]) }
+
+    proof not_yet_lifted(old self, cells, word, i)
+    prove word[..i + 1] == word[..i] + [word[i]]
+    prove every lane in 0..lane_count {
+      @piles[lane].filter(jelly => jelly != word[i]) == without(old @piles[lane], word[..i + 1])
+    } by {
+      filtering_one_more(old @piles[lane], word[..i], word[i])
+    }
+
+    @rescue(cell.lane, word[i])
+  }
+
+  prove word[..cells.size] == word
+  prove every lane in 0..lane_count {
+    @piles[lane].size == old @piles[lane].size - cells.count(cell => cell.lane == lane)
+  }
+
+  prove every lane in 0..lane_count {
+    cells.any(cell => cell.lane == lane) == (@piles[lane].size < old @piles[lane].size)
+  }
 }
 
 // The jellyfish is looked for afresh, since its pile may have settled.
 fn Bay.rescue(edit self, lane: Lane, jelly: Jelly) {
+  claim never panics
+  proved require @piles[lane].has(jelly)
+  claim every each in 0..lane_count {
+    @piles[each] == (old @piles[each]).filter(other => other != jelly)
+  }
+
+  claim every each in 0..lane_count {
+    @piles[each].size == old @piles[each].size - Int(each == lane)
+  }
+
+  claim @rescued == old @rescued + [jelly]
+  claim @arrived == old @arrived and @drifting == old @drifting and @is_shut == old @is_shut
+
   row = @piles[lane].find(jelly) else panic("a traced jellyfish has left its pile")
+  proof removing_is_filtering(self, lane, row)
   @rescued.push(@piles[lane].remove(row))
 }
