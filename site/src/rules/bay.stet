@@ -3,6 +3,7 @@
 import ./current { Screen }
 import ./grid { Cell, Lane, lane_count, lane_depth }
 import ./jelly { Drifter, Jelly, spelling }
+import ./wave
 import ../words/words
 
 part lemmas/bay
@@ -48,6 +49,7 @@ pub fn Bay.is_blocked(self, lane: Lane) -> Bool { @piles[lane].size == lane_dept
 pub fn Bay.draw(self, lane: Lane) -> Size {
   // A fully blocked or closed screen draws no water, and any other does.
   claim (result == 0) == (@is_blocked(lane) or @is_shut[lane])
+  claim result == wave.pull(@piles[lane].size, @is_shut[lane])
 
   Screen { stuck: @piles[lane].size, is_shut: @is_shut[lane] }.draw()
 }
@@ -55,6 +57,7 @@ pub fn Bay.draw(self, lane: Lane) -> Size {
 pub fn Bay.draws(self) -> List<Size> {
   claim result.size == lane_count
   claim every lane in 0..lane_count { result[lane] == @draw(lane) }
+  claim result == wave.pulls(@piles, @is_shut)
 
   var draws = List<Size>()
   for lane in 0..lane_count { draws.push(@draw(lane)) }
@@ -74,6 +77,9 @@ pub fn Bay.admit(edit self, drifter: Drifter) {
 // The water carries in each drifting jellyfish in turn, and divides afresh after each one. Any that
 // are left when no screen draws go on drifting.
 pub fn Bay.surge(edit self) {
+  claim @piles == wave.landed(old @piles, old @is_shut, old @drifting)
+  claim (old @drifting).ends_with(@drifting)
+
   // Nothing is carried to a screen that's fully blocked or closed.
   claim every lane in 0..lane_count {
     if (old self).draw(lane) == 0 { @piles[lane] == old @piles[lane] }
@@ -85,7 +91,19 @@ pub fn Bay.surge(edit self) {
   claim @arrived == old @arrived and @rescued == old @rescued and @is_shut == old @is_shut
 
   while @drifting.first() is some(next) {
-    lane = current.destination(@draws(), next.offset) else return
+    invariant @drifting.size <= old @drifting.size
+      and @drifting == (old @drifting)[old @drifting.size - @drifting.size..]
+    invariant @piles
+      == wave.landed(old @piles, @is_shut, (old @drifting)[..old @drifting.size - @drifting.size])
+
+    spec done = old @drifting.size - @drifting.size
+    draws = @draws()
+    lane = current.destination(draws, next.offset) else {
+      proof wave.still_water_lands_nothing(old @piles, @is_shut, old @drifting, done)
+      return
+    }
+
+    proof wave.one_more_lands(old @piles, @is_shut, old @drifting, done, lane)
     @land_next(lane)
   }
 }

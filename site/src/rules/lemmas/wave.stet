@@ -1,0 +1,65 @@
+part of wave
+
+// No two shares overlap.
+proof fn shares_are_apart(draws: [Int], left: Int, right: Int, offset: Int) {
+  require every draw in draws { draw >= 0 }
+  require left < right
+  claim not (is_in_share(draws, left, offset) and is_in_share(draws, right, offset))
+
+  if 0 <= left and right < draws.size {
+    prove draws[..right] == draws[..left + 1] + draws[left + 1..right]
+    prove draws[..left + 1].sum() <= draws[..right].sum()
+  }
+}
+
+// One more jellyfish changes just the pile in whose share it's drifting.
+pub proof fn one_more_lands(
+  piles: [[Jelly]],
+  is_shut: [Bool],
+  wave: [Jelly],
+  done: Int,
+  lane: Lane,
+) {
+  require piles.size == lane_count and is_shut.size == lane_count and 0 <= done < wave.size
+  require is_in_share(pulls(landed(piles, is_shut, wave[..done]), is_shut), lane, wave[done].offset)
+  claim every each in 0..lane_count {
+    landed(piles, is_shut, wave[..done + 1])[each]
+      == if each == lane {
+        landed(piles, is_shut, wave[..done])[each] + [wave[done]]
+      } else {
+        landed(piles, is_shut, wave[..done])[each]
+      }
+  }
+
+  draws = pulls(landed(piles, is_shut, wave[..done]), is_shut)
+  prove wave[..done + 1][..done] == wave[..done]
+  prove every each in 0..lane_count {
+    if each != lane { not is_in_share(draws, each, wave[done].offset) }
+  } by {
+    shares_are_apart(draws, min(each, lane), max(each, lane), wave[done].offset)
+  }
+}
+
+// Once no screen draws, the rest of the wave changes nothing.
+pub proof fn still_water_lands_nothing(
+  piles: [[Jelly]],
+  is_shut: [Bool],
+  wave: [Jelly],
+  done: Int,
+) {
+  require piles.size == lane_count and is_shut.size == lane_count and 0 <= done <= wave.size
+  require every draw in pulls(landed(piles, is_shut, wave[..done]), is_shut) { draw == 0 }
+  claim landed(piles, is_shut, wave) == landed(piles, is_shut, wave[..done])
+  decreases wave.size
+
+  if done < wave.size {
+    earlier = wave[..wave.size - 1]
+    prove earlier[..done] == wave[..done]
+    still_water_lands_nothing(piles, is_shut, earlier, done)
+    draws = pulls(landed(piles, is_shut, earlier), is_shut)
+    prove draws.sum() == 0
+    prove every lane in 0..lane_count { not is_in_share(draws, lane, wave[wave.size - 1].offset) }
+  } else {
+    prove wave[..done] == wave
+  }
+}
