@@ -1,7 +1,7 @@
 // Where a wave lands, said as plainly as it can be. The claims on Bay, Night and Forecast are made
 // against this, and none of it is built. It calls none of the game's code, so that a slip there
 // can't change the rule too.
-import ./current { bay_width }
+import ./current { Offset, bay_width }
 import ./grid { Lane, lane_count, lane_depth }
 import ./jelly { Jelly }
 
@@ -44,4 +44,57 @@ pub spec fn landed(piles: [[Jelly]], is_shut: [Bool], wave: [Jelly]) -> [[Jelly]
       before[lane]
     }
   })
+}
+
+// Of two running screens, the clearer takes jellyfish from more of the bay, wherever the two stand.
+pub proof fn the_clearer_screen_takes_more(
+  piles: [[Jelly]],
+  is_shut: [Bool],
+  clearer: Lane,
+  other: Lane,
+) {
+  require piles.size == lane_count and is_shut.size == lane_count
+  require not is_shut[clearer] and not is_shut[other]
+  require piles[clearer].size < piles[other].size < lane_depth
+  claim stretch(pulls(piles, is_shut), clearer) > stretch(pulls(piles, is_shut), other)
+
+  draws = pulls(piles, is_shut)
+  prove every draw in draws { 0 <= draw <= 216 }
+  prove draws.sum() <= 216 * lane_count
+  prove draws[clearer] >= draws[other] + 7 by {
+    cases piles[clearer].size
+    cases piles[other].size
+  }
+
+  stretch_is_in_proportion(draws, clearer)
+  stretch_is_in_proportion(draws, other)
+}
+
+// How many of the bay's offsets are in a screen's share.
+spec fn stretch(draws: [Int], lane: Int) -> Int {
+  range_list(0, bay_width).count(offset => is_in_share(draws, lane, offset))
+}
+
+// Opening a gap never drives a jellyfish away from it. One that was heading for a screen still is
+// once that screen is clearer.
+pub proof fn a_gap_drives_nothing_away(
+  piles: [[Jelly]],
+  is_shut: [Bool],
+  lane: Lane,
+  cleared: [Jelly],
+  offset: Offset,
+) {
+  require piles.size == lane_count and is_shut.size == lane_count
+  require cleared.size <= piles[lane].size and is_in_share(pulls(piles, is_shut), lane, offset)
+  claim is_in_share(pulls(piles.with_item_at(lane, cleared), is_shut), lane, offset)
+
+  before = pulls(piles, is_shut)
+  after = pulls(piles.with_item_at(lane, cleared), is_shut)
+  prove after[lane] >= before[lane]
+  prove after == before.with_item_at(lane, after[lane])
+  prove after[..lane] == before[..lane]
+  gained = after[lane] - before[lane]
+  prove after.sum() == before.sum() + gained
+  prove after[..lane + 1].sum() == before[..lane + 1].sum() + gained
+  prove 0 <= offset * gained <= gained * bay_width
 }

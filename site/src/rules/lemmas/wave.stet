@@ -63,3 +63,37 @@ pub proof fn still_water_lands_nothing(
     prove wave[..done] == wave
   }
 }
+
+// A screen's stretch of the bay is its exact share, to within one offset.
+proof fn stretch_is_in_proportion(draws: [Int], lane: Int) {
+  require 0 <= lane < draws.size and draws[lane] > 0 and every draw in draws { draw >= 0 }
+  claim (stretch(draws, lane) - 1) * draws.sum()
+    < draws[lane] * bay_width
+    < (stretch(draws, lane) + 1) * draws.sum()
+
+  total = draws.sum()
+  prove draws[..lane + 1].sum() == draws[..lane].sum() + draws[lane]
+  prove 0 <= draws[..lane].sum() and draws[..lane + 1].sum() <= total
+  first = (draws[..lane].sum() * bay_width + total - 1) / total
+  end = (draws[..lane + 1].sum() * bay_width + total - 1) / total
+  prove (first - 1) * total < draws[..lane].sum() * bay_width <= first * total
+  prove (end - 1) * total < draws[..lane + 1].sum() * bay_width <= end * total
+  prove 0 <= first <= end <= bay_width
+  prove every offset in 0..bay_width { is_in_share(draws, lane, offset) == (first <= offset < end) }
+  count_between(bay_width, first, end)
+  count_same(
+    range_list(0, bay_width),
+    offset => is_in_share(draws, lane, offset),
+    offset => first <= offset < end,
+  )
+  prove stretch(draws, lane) == end - first
+}
+
+proof fn count_between(size: Int, first: Int, end: Int) {
+  require 0 <= size and 0 <= first <= end
+  claim range_list(0, size).count(offset => first <= offset < end)
+    == min(end, size) - min(first, size)
+  decreases size
+
+  if size > 0 { count_between(size - 1, first, end) }
+}
