@@ -1,8 +1,9 @@
 // One night's shift: the waves that are still to come, the words lifted, and the town's patience.
-import ./bay { Bay, Flaw }
+import ./bay { Bay, Flaw, without }
 import ./grid { Cell, Lane, lane_count }
 import ./jelly { Drifter, Jelly, spelling }
 import ./swarm { Swarm }
+import ./wave { landed }
 
 pub const full_patience = 12
 pub const points_for_patience = 25
@@ -12,6 +13,10 @@ pub type Patience = Int where 0 <= it <= full_patience
 
 // Lifting a word or waiting lets the next wave in. The other moves take no time.
 pub type Move = lift(cells: List<Cell>) | wait | switch_pump(lane: Lane) | spend_hint
+
+spec fn Move.lifts_from(self, lane: Int) -> Bool {
+  self is :lift(cells) and cells.any(cell => cell.lane == lane)
+}
 
 pub type Ending = dawn | blackout
 
@@ -95,6 +100,42 @@ pub fn Night.play(edit self, move: Move) -> Bool {
     else => @bay.rescued == old @bay.rescued
   }
 
+  // A word leaves the rest of each pile in order, and the wave then lands with the pumps as the
+  // player set them.
+  claim if result {
+    @bay.piles == match move {
+      :lift(cells) => {
+        spec word = (old @bay).jellies_at(cells)
+        landed(
+          (old @bay.piles).map(pile => without(pile, word)),
+          old @bay.is_shut,
+          old @bay.drifting,
+        )
+      }
+      :wait => landed(old @bay.piles, old @bay.is_shut, old @bay.drifting)
+      :switch_pump(_) | :spend_hint => old @bay.piles
+    }
+  }
+
+  // Whatever the move, no jellyfish lands on a closed screen, or on a blocked one that it doesn't
+  // clear.
+  claim every lane in 0..lane_count {
+    if old @bay.is_shut[lane] or ((old @bay).is_blocked(lane) and not move.lifts_from(lane)) {
+      every jelly in @bay.piles[lane] { (old @bay.piles[lane]).has(jelly) }
+    }
+  }
+
+  // A pump's switch works that pump, and nothing else.
+  claim if result and move is :switch_pump(lane) {
+    @bay.is_shut == (old @bay.is_shut).with_item_at(lane, not old @bay.is_shut[lane])
+      and @bay.drifting == old @bay.drifting
+      and identical(self, Night { ..old self, bay: @bay })
+  }
+
+  claim if result and move is :spend_hint {
+    identical(self, Night { ..old self, hints_left: old @hints_left - 1 })
+  }
+
   // Each dark district costs one patience when a wave lands. A screen that the word clears isn't
   // dark any longer, but a shut pump is always paid for.
   spec owed = dark_districts(old @bay)
@@ -137,6 +178,11 @@ pub fn Night.play(edit self, move: Move) -> Bool {
 }
 
 fn Night.land_wave(edit self, earned: Size) {
+  claim @bay.piles == landed(old @bay.piles, old @bay.is_shut, old @bay.drifting)
+  claim every lane in 0..lane_count {
+    if (old @bay).draw(lane) == 0 { @bay.piles[lane] == old @bay.piles[lane] }
+  }
+
   // A town whose lights are all on never loses patience.
   claim if every lane in 0..lane_count { (old self).bay.draw(lane) > 0 } {
     @patience >= old @patience
