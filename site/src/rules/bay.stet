@@ -38,9 +38,18 @@ pub fn Bay.new() -> Bay {
   }
 }
 
-pub fn Bay.stuck(self) -> Int { @piles.sum(pile => pile.size) }
+pub fn Bay.stuck(self) -> Int {
+  // The ledger's three counts add up to the arrivals.
+  claim @drifting.size + result + @rescued.size == @arrived
 
-pub fn Bay.has_jelly(self, cell: Cell) -> Bool { cell.row < @piles[cell.lane].size }
+  @piles.sum(pile => pile.size)
+}
+
+pub fn Bay.has_jelly(self, cell: Cell) -> Bool {
+  claim result == (@piles[cell.lane].get(cell.row) is not none)
+
+  cell.row < @piles[cell.lane].size
+}
 
 pub fn Bay.jelly_at(self, cell: Cell) -> Jelly? { @piles[cell.lane].get(cell.row) }
 
@@ -119,6 +128,9 @@ pub type Flaw = broken_chain | too_short | not_a_word
 
 pub fn Bay.jellies_at(self, cells: [Cell]) -> List<Jelly> {
   require cells.all(cell => @has_jelly(cell))
+  claim never panics
+  claim result.size == cells.size
+  claim every i, cell in cells { result[i] == @piles[cell.lane][cell.row] }
 
   cells.map(cell => @piles[cell.lane][cell.row])
 }

@@ -8,6 +8,15 @@ pub data Drifter { letter: Letter, offset: Offset, is_golden: Bool = false }
 // Jellyfish are numbered from 0 as they arrive.
 pub data Jelly { key id: Int, letter: Letter, offset: Offset, is_golden: Bool }
 
+// Whether these are the jellyfish that were dealt, in the same order.
+pub spec fn are_dealt_as(jellies: [Jelly], drifters: [Drifter]) -> Bool {
+  jellies.size == drifters.size and every i, jelly in jellies {
+    jelly.letter == drifters[i].letter
+      and jelly.offset == drifters[i].offset
+      and jelly.is_golden == drifters[i].is_golden
+  }
+}
+
 pub fn Jelly.is_vowel(self) -> Bool { @letter is 'a' | 'e' | 'i' | 'o' | 'u' }
 
 pub fn Jelly.capital(self) -> Text { "{Char(@letter)}".upper_ascii() }

@@ -1,7 +1,7 @@
 // One night's shift: the waves that are still to come, the words lifted, and the town's patience.
 import ./bay { Bay, Flaw, without }
 import ./grid { Cell, Lane, lane_count }
-import ./jelly { Drifter, Jelly, spelling }
+import ./jelly { Drifter, Jelly, are_dealt_as, spelling }
 import ./swarm { Swarm }
 import ./wave { landed }
 
@@ -24,6 +24,11 @@ pub data Haul { word: Text, points: Int, is_golden: Bool }
 
 // Longer words are worth much more, and a golden jellyfish doubles a word.
 pub fn haul_of(jellies: [Jelly]) -> Haul {
+  spec letters = jellies.size
+  claim result.word.bytes == jellies.map(jelly => u8(jelly.letter))
+  claim result.is_golden == any jelly in jellies { jelly.is_golden }
+  claim result.points == letters * (letters - 2) * if result.is_golden { 20 } else { 10 }
+
   is_golden = jellies.any(jelly => jelly.is_golden)
   points = 10 * jellies.size * (jellies.size - 2)
   Haul { word: spelling(jellies), points: if is_golden { 2 * points } else { points }, is_golden }
@@ -69,12 +74,25 @@ pub fn Night.resuming(take bay: Bay, take waves: List<List<Drifter>>) -> Night {
 fn admit_wave(edit bay: Bay, waves: [List<Drifter>], number: Int) {
   claim bay.piles == old bay.piles and bay.rescued == old bay.rescued
   claim bay.is_shut == old bay.is_shut
+  claim bay.drifting.starts_with(old bay.drifting)
+  claim are_dealt_as(
+    bay.drifting[old bay.drifting.size..],
+    if 0 <= number < waves.size { waves[number] } else { [] },
+  )
 
   wave = waves.get(number) else return
-  for drifter in wave { bay.admit(drifter) }
+  for i, drifter in wave {
+    invariant bay.drifting.starts_with(old bay.drifting)
+    invariant are_dealt_as(bay.drifting[old bay.drifting.size..], wave[..i])
+
+    bay.admit(drifter)
+  }
 }
 
 pub fn Night.ending(self) -> Ending? {
+  claim (result is none) == (@patience > 0 and @waves_landed < @waves.size)
+  claim (result == :blackout) == (@patience == 0)
+
   if @patience == 0 { :blackout } else if @waves_landed >= @waves.size { :dawn } else { none }
 }
 
@@ -82,7 +100,13 @@ pub fn Night.dawn_bonus(self) -> Int {
   if @ending() == :dawn { @patience * points_for_patience } else { 0 }
 }
 
-pub fn Night.score(self) -> Int { @hauls.sum(haul => haul.points) + @dawn_bonus() }
+pub fn Night.score(self) -> Int {
+  claim result
+    == @hauls.sum(haul => haul.points)
+      + if @waves_landed >= @waves.size { 25 * @patience } else { 0 }
+
+  @hauls.sum(haul => haul.points) + @dawn_bonus()
+}
 
 // Returns false if the move isn't allowed.
 pub fn Night.play(edit self, move: Move) -> Bool {
@@ -152,6 +176,26 @@ pub fn Night.play(edit self, move: Move) -> Bool {
       }
       :switch_pump(_) | :spend_hint => @patience == old @patience
     }
+  }
+
+  // Only a word scores, and it's scored for the jellyfish that were lifted.
+  claim match move {
+    :lift(cells) if result => @hauls == old @hauls + [haul_of((old @bay).jellies_at(cells))]
+    else => @hauls == old @hauls
+  }
+
+  // Unless the night is over, the next wave of the deal then arrives, behind any that are still
+  // drifting. No other jellyfish ever does.
+  claim @waves == old @waves
+  claim if result and move is :lift(_) | :wait {
+    spec newcomers = @bay.arrived - old @bay.arrived
+    0 <= newcomers <= @bay.drifting.size
+      and are_dealt_as(
+        @bay.drifting[@bay.drifting.size - newcomers..],
+        if @ending() is none { @waves[@waves_landed] } else { [] },
+      )
+      and (old @bay.drifting).ends_with(@bay.drifting[..@bay.drifting.size - newcomers])
+      and @hints_left == old @hints_left
   }
 
   // A pump is only ever shut briefly.
