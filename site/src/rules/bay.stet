@@ -25,6 +25,14 @@ pub type Bay {
     copies(@drifting, id) + @piles.sum(pile => copies(pile, id)) + copies(@rescued, id)
       == if 0 <= id < @arrived { 1 } else { 0 }
   }
+  // No method, even one that's added later, puts a jellyfish on a closed screen, or rescues one
+  // without a word.
+  claim every method {
+    every lane in 0..lane_count {
+      if old @is_shut[lane] { @piles[lane].size <= old @piles[lane].size }
+    }
+  }
+  claim every method except [lift, rescue] { @rescued == old @rescued }
 
 spec fn copies(jellies: [Jelly], id: Int) -> Int { jellies.count(jelly => jelly.id == id) }
 
@@ -118,7 +126,7 @@ pub fn Bay.surge(edit self) {
 }
 
 fn Bay.land_next(edit self, lane: Lane) {
-  proved require not @drifting.is_empty() and not @is_blocked(lane)
+  proved require not @drifting.is_empty() and not @is_blocked(lane) and not @is_shut[lane]
 
   @piles[lane].push(@drifting.remove(0))
 }

@@ -7,6 +7,9 @@ import ./grid { Lane, lane_count, lane_depth }
 
 pub const bay_width = 1000
 
+// What an empty screen draws.
+const strongest_draw = lane_depth * lane_depth * lane_depth
+
 // A distance from the bay's left shore.
 pub type Offset = Int where 0 <= it < bay_width
 
@@ -29,7 +32,8 @@ pub proof fn clearer_screens_draw_more(clearer: Screen, other: Screen) {
 
 // The lane whose water passes through `offset`, or none if no water is moving.
 pub fn destination(draws: [Size], offset: Offset) -> Lane? {
-  require draws.size == lane_count
+  require draws.size == lane_count and draws.all(draw => draw <= strongest_draw)
+  claim never panics
   claim (result is none) == draws.all(draw => draw == 0)
   claim if result is some(lane) { draws[lane] > 0 }
 

@@ -49,3 +49,10 @@ pub spec fn has_no_repeats(cells: [Cell]) -> Bool {
     every earlier in 0..later { cells[earlier] != cells[later] }
   }
 }
+
+pub proof fn a_chain_fits_the_grid(cells: [Cell]) {
+  require has_no_repeats(cells)
+  claim cells.size <= lane_count * lane_depth
+
+  pigeonhole_in_range(cells, cell => cell.lane * lane_depth + cell.row, 0, lane_count * lane_depth)
+}

@@ -1,6 +1,6 @@
 // One night's shift: the waves that are still to come, the words lifted, and the town's patience.
 import ./bay { Bay, Flaw, without }
-import ./grid { Cell, Lane, lane_count }
+import ./grid { Cell, Lane, lane_count, lane_depth }
 import ./jelly { Drifter, Jelly, are_dealt_as, spelling }
 import ./swarm { Swarm }
 import ./wave { landed }
@@ -24,6 +24,8 @@ pub data Haul { word: Text, points: Int, is_golden: Bool }
 
 // Longer words are worth much more, and a golden jellyfish doubles a word.
 pub fn haul_of(jellies: [Jelly]) -> Haul {
+  require jellies.size <= lane_count * lane_depth
+  claim never panics
   spec letters = jellies.size
   claim result.word.bytes == jellies.map(jelly => u8(jelly.letter))
   claim result.is_golden == any jelly in jellies { jelly.is_golden }
@@ -59,6 +61,11 @@ pub type Night {
 }
 
 pub fn Night.new(swarm: Swarm) -> Night {
+  claim result.waves == swarm.waves and result.waves_landed == 0 and result.hauls.is_empty()
+  claim result.patience == 12 and result.hints_left == 3
+  claim result.bay.rescued.is_empty() and every is_shut in result.bay.is_shut { not is_shut }
+  claim result.bay.arrived == swarm.opening.size + (swarm.waves.first()?.size else 0)
+
   var bay = Bay()
   for drifter in swarm.opening { bay.admit(drifter) }
   bay.surge()
@@ -110,6 +117,8 @@ pub fn Night.score(self) -> Int {
 
 // Returns false if the move isn't allowed.
 pub fn Night.play(edit self, move: Move) -> Bool {
+  claim never panics
+  claim terminates
   claim if not result { identical(self, old self) }
   claim result
     == ((old self).ending() is none and match move {
@@ -208,6 +217,7 @@ pub fn Night.play(edit self, move: Move) -> Bool {
   match move {
     :lift(cells) => {
       if @bay.flaw(cells) is not none { return false }
+      proof grid.a_chain_fits_the_grid(cells)
       @hauls.push(haul_of(@bay.jellies_at(cells)))
       @bay.lift(cells) catch _ { panic("a word with no flaw was refused") }
       @land_wave(goodwill(cells.size))
