@@ -91,11 +91,16 @@ pub fn Bay.admit(edit self, drifter: Drifter) {
   @arrived += 1
 }
 
+pub spec fn Bay.is_in_water(self, jelly: Jelly) -> Bool {
+  @drifting.has(jelly) or any lane in 0..lane_count { @piles[lane].has(jelly) }
+}
+
 // The water carries in each drifting jellyfish in turn, and divides afresh after each one. Any that
 // are left when no screen draws go on drifting.
 pub fn Bay.surge(edit self) {
   claim @piles == wave.landed(old @piles, old @is_shut, old @drifting)
   claim (old @drifting).ends_with(@drifting)
+  claim every jelly in old @drifting { @is_in_water(jelly) }
 
   // Nothing is carried to a screen that's fully blocked or closed.
   claim every lane in 0..lane_count {
@@ -113,6 +118,8 @@ pub fn Bay.surge(edit self) {
     invariant @piles
       == wave.landed(old @piles, @is_shut, (old @drifting)[..old @drifting.size - @drifting.size])
 
+    invariant every jelly in old @drifting { @is_in_water(jelly) }
+
     spec done = old @drifting.size - @drifting.size
     draws = @draws()
     lane = current.destination(draws, next.offset) else {
@@ -127,6 +134,9 @@ pub fn Bay.surge(edit self) {
 
 fn Bay.land_next(edit self, lane: Lane) {
   proved require not @drifting.is_empty() and not @is_blocked(lane) and not @is_shut[lane]
+  claim every jelly: Jelly {
+    if (old self).is_in_water(jelly) { @is_in_water(jelly) }
+  }
 
   @piles[lane].push(@drifting.remove(0))
 }

@@ -1,8 +1,10 @@
 // What the next wave will do. This plays the move on a copy of the night, so it can't disagree with
 // the rules.
-import ./grid { Cell, Lane }
+import ./bay { without }
+import ./grid { Cell, Lane, lane_count }
 import ./jelly { Jelly }
-import ./night { Night, Patience }
+import ./night { Move, Night, Patience }
+import ./wave
 
 // The lane is none for a jellyfish that no screen will draw.
 pub data Landing { jelly: Jelly, lane: Lane? }
@@ -13,8 +15,34 @@ pub data Forecast { draws: List<Size>, landings: List<Landing>, patience: Patien
 // Supposes that the traced cells are lifted, if they're a word, and otherwise that the player
 // waits.
 pub fn Forecast.new(night: Night, traced: [Cell]) -> Forecast {
+  spec is_word = night.bay.can_lift(traced)
+  spec outcome = played(night, if is_word { :lift(traced) } else { :wait })
+
+  // Every drifting jellyfish is shown, with the pile that the move then puts it in. One that's
+  // shown with none is still drifting afterward.
+  claim result.landings.map(landing => landing.jelly) == night.bay.drifting
+  claim every landing in result.landings {
+    match landing.lane {
+      some(lane) => outcome.bay.piles[lane].has(landing.jelly)
+      none => outcome.bay.drifting.has(landing.jelly)
+    }
+  }
+
+  claim result.patience == outcome.patience
+
+  // The current is the one that the wave's first jellyfish will meet.
+  spec lifted = if is_word { night.bay.jellies_at(traced) } else { [] }
+  claim result.draws
+    == wave.pulls(night.bay.piles.map(pile => without(pile, lifted)), night.bay.is_shut)
+
   var cleared = copy night.bay
   _ = cleared.lift(traced) catch _ {}
+  prove every pile in night.bay.piles { without(pile, []) == pile }
+  prove every lane in 0..lane_count {
+    cleared.piles[lane] == without(night.bay.piles[lane], lifted)
+  }
+
+  prove cleared.piles == night.bay.piles.map(pile => without(pile, lifted))
 
   var after = copy night
   if not after.play(:lift(traced)) { _ = after.play(:wait) }
@@ -23,4 +51,11 @@ pub fn Forecast.new(night: Night, traced: [Cell]) -> Forecast {
   })
 
   Forecast { draws: cleared.draws(), landings, patience: after.patience }
+}
+
+// Only the claims call this, since they can't make a move for themselves.
+fn played(night: Night, move: Move) -> Night {
+  var after = copy night
+  _ = after.play(move)
+  after
 }

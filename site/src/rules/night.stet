@@ -158,6 +158,9 @@ pub fn Night.play(edit self, move: Move) -> Bool {
     }
   }
 
+  // No drifting jellyfish is lost or changed on its way in.
+  claim every jelly in old @bay.drifting { @bay.is_in_water(jelly) }
+
   // A pump's switch works that pump, and nothing else.
   claim if result and move is :switch_pump(lane) {
     @bay.is_shut == (old @bay.is_shut).with_item_at(lane, not old @bay.is_shut[lane])
@@ -236,6 +239,8 @@ fn Night.land_wave(edit self, earned: Size) {
   claim every lane in 0..lane_count {
     if (old @bay).draw(lane) == 0 { @bay.piles[lane] == old @bay.piles[lane] }
   }
+
+  claim every jelly in old @bay.drifting { @bay.is_in_water(jelly) }
 
   // A town whose lights are all on never loses patience.
   claim if every lane in 0..lane_count { (old self).bay.draw(lane) > 0 } {
