@@ -155,7 +155,7 @@ pub fn Bay.jellies_at(self, cells: [Cell]) -> List<Jelly> {
 
 fn Bay.spells_word(self, cells: [Cell]) -> Bool {
   proved require cells.all(cell => @has_jelly(cell))
-  claim result == words.is_listed(cells.map(cell => u8(@piles[cell.lane][cell.row].letter)))
+  claim result == words.is_listed(@letters_in(cells))
 
   words.is_word(spelling(cells.filter_map(cell => @jelly_at(cell))))
 }
@@ -172,11 +172,20 @@ pub fn Bay.flaw(self, cells: [Cell]) -> Flaw? {
 // Only jellyfish that touch in an unbroken chain can form a word, and each is used once. This reads
 // their letters and the word list for itself, so that it shares no lookup with the code.
 pub spec fn Bay.can_lift(self, cells: [Cell]) -> Bool {
-  cells.size >= 3
-    and grid.is_unbroken(cells)
-    and grid.has_no_repeats(cells)
-    and cells.all(cell => @has_jelly(cell))
-    and words.is_listed(cells.map(cell => u8(@piles[cell.lane][cell.row].letter)))
+  cells.size >= 3 and @has_chain(cells) and words.is_listed(@letters_in(cells))
+}
+
+pub spec fn Bay.has_chain(self, cells: [Cell]) -> Bool {
+  grid.is_unbroken(cells) and grid.has_no_repeats(cells) and cells.all(cell => @has_jelly(cell))
+}
+
+// An empty cell reads as a space.
+pub spec fn Bay.letters_in(self, cells: [Cell]) -> [u8] {
+  cells.map(cell => if @piles[cell.lane].get(cell.row) is some(jelly) {
+    u8(jelly.letter)
+  } else {
+    u8(' ')
+  })
 }
 
 // What's left of a pile, in order, once some jellyfish are gone.

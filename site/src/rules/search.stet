@@ -6,12 +6,27 @@ import ./jelly { spelling }
 import ./night { haul_of }
 import ../words/words
 
+part lemmas/search
+
 pub type Chain = List<Cell>
 
 pub fn stuck_cells(bay: Bay) -> List<Cell> {
+  claim every cell: Cell { result.has(cell) == bay.has_jelly(cell) }
+
   var cells = List<Cell>()
   for lane in 0..lane_count {
-    for row in 0..bay.piles[lane].size { cells.push(Cell { lane, row }) }
+    invariant every cell: Cell {
+      cells.has(cell) == (bay.has_jelly(cell) and cell.lane < lane)
+    }
+
+    for row in 0..bay.piles[lane].size {
+      invariant every cell: Cell {
+        cells.has(cell)
+          == (bay.has_jelly(cell) and (cell.lane < lane or (cell.lane == lane and cell.row < row)))
+      }
+
+      cells.push(Cell { lane, row })
+    }
   }
 
   cells
@@ -19,24 +34,84 @@ pub fn stuck_cells(bay: Bay) -> List<Cell> {
 
 // Every way to add one more jellyfish to one of the chains.
 fn extensions(bay: Bay, chains: [Chain]) -> List<Chain> {
+  proved require every chain in chains { bay.has_chain(chain) }
+  claim every grown in result { grows_from(bay, grown, chains) }
+  claim every grown: Chain {
+    if grows_from(bay, grown, chains) { result.has(grown) }
+  }
+
   cells = stuck_cells(bay)
   var longer = List<Chain>()
-  for chain in chains {
-    for cell in cells {
+  for i, chain in chains {
+    invariant every grown in longer { grows_from(bay, grown, chains) }
+    invariant every grown: Chain {
+      if grows_from(bay, grown, chains[..i]) { longer.has(grown) }
+    }
+
+    for j, cell in cells {
+      invariant every grown in longer { grows_from(bay, grown, chains) }
+      invariant every grown: Chain {
+        if grows_from(bay, grown, chains[..i]) { longer.has(grown) }
+      }
+
+      invariant every tried in cells[..j] {
+        if bay.has_chain(chain + [tried]) { longer.any(grown => grown == chain + [tried]) }
+      }
+
+      proof one_more_link(bay, chain, cell)
+      prove (chain + [cell])[..chain.size] == chain
       is_in_reach = chain.last()?.touches(cell) else true
       if is_in_reach and not chain.has(cell) { longer.push(chain + [cell]) }
+    }
+
+    prove every grown: Chain {
+      if grows_from(bay, grown, [chain]) { longer.has(grown) }
+    } by {
+      prove grown == chain + [grown[grown.size - 1]]
+      prove cells.has(grown[grown.size - 1])
     }
   }
 
   longer
 }
 
-fn letters_of(bay: Bay, chain: [Cell]) -> Text { spelling(bay.jellies_at(chain)) }
+spec fn grows_from(bay: Bay, grown: [Cell], chains: [Chain]) -> Bool {
+  bay.has_chain(grown)
+    and not grown.is_empty()
+    and chains.any(chain => chain == grown[..grown.size - 1])
+}
+
+fn letters_of(bay: Bay, chain: [Cell]) -> Text {
+  require chain.all(cell => bay.has_jelly(cell))
+  claim result.bytes == bay.letters_in(chain)
+
+  spelling(bay.jellies_at(chain))
+}
 
 // Every chain that spells these letters, with any that have a golden jellyfish first.
 pub fn chains_spelling(bay: Bay, letters: Str) -> List<Chain> {
+  claim every chain: Chain {
+    result.has(chain) == (bay.has_chain(chain) and bay.letters_in(chain) == letters.bytes)
+  }
+
   var chains: List<Chain> = [[]]
-  for _ in letters.bytes {
+  for i, _ in letters.bytes {
+    invariant every chain in chains {
+      bay.has_chain(chain) and bay.letters_in(chain) == letters.bytes[..i]
+    }
+
+    invariant every chain: Chain {
+      if bay.has_chain(chain) and bay.letters_in(chain) == letters.bytes[..i] { chains.has(chain) }
+    }
+
+    prove every chain: Chain {
+      if bay.has_chain(chain) and bay.letters_in(chain) == letters.bytes[..i + 1] {
+        grows_from(bay, chain, chains)
+      }
+    } by {
+      starts_of_chains(bay, chain, i)
+    }
+
     chains = extensions(bay, chains).filter(chain => letters.starts_with(letters_of(bay, chain)))
   }
 
@@ -44,16 +119,60 @@ pub fn chains_spelling(bay: Bay, letters: Str) -> List<Chain> {
 }
 
 pub fn every_word(bay: Bay) -> List<Chain> {
+  claim every chain: Chain { result.has(chain) == bay.can_lift(chain) }
+
   var found = List<Chain>()
   var chains: List<Chain> = [[]]
+  spec var size = 0
   while not chains.is_empty() {
-    chains = extensions(bay, chains).filter(chain => words.begins_word(letters_of(bay, chain)))
-    found.extend(chains.filter(chain => words.is_word(letters_of(bay, chain))))
+    invariant size >= 0 and every chain in chains { bay.has_chain(chain) and chain.size == size }
+    invariant every word in found { bay.can_lift(word) }
+    invariant every word: Chain {
+      if bay.can_lift(word) and word.size <= size { found.has(word) }
+    }
+
+    invariant begin_all_words(bay, chains, size)
+
+    longer = extensions(bay, chains)
+    promising = word_beginnings(bay, longer)
+    proof no_word_is_dropped(bay, chains, longer, promising, size)
+    chains = promising
+    found.extend(whole_words(bay, chains))
+    spec size += 1
   }
 
   found
 }
 
+fn word_beginnings(bay: Bay, chains: [Chain]) -> List<Chain> {
+  proved require every chain in chains { bay.has_chain(chain) }
+  claim every chain in result { chains.has(chain) }
+  claim every chain in chains {
+    if words.is_start_of_listed(bay.letters_in(chain)) { result.has(chain) }
+  }
+
+  chains.filter(chain => words.begins_word(letters_of(bay, chain)))
+}
+
+fn whole_words(bay: Bay, chains: [Chain]) -> List<Chain> {
+  proved require every chain in chains { bay.has_chain(chain) }
+  claim every chain in result { bay.can_lift(chain) }
+  claim every chain in chains {
+    if bay.can_lift(chain) { result.has(chain) }
+  }
+
+  chains.filter(chain => words.is_word(letters_of(bay, chain)))
+}
+
 pub fn best_word(bay: Bay) -> Chain? {
+  // A hint can always be lifted, and there's none only when no word can be.
+  claim if result is some(best) { bay.can_lift(best) }
+  claim every chain: Chain {
+    if bay.can_lift(chain) {
+      result is some(best)
+        and haul_of(bay.jellies_at(best)).points >= haul_of(bay.jellies_at(chain)).points
+    }
+  }
+
   every_word(bay).max_by(chain => haul_of(bay.jellies_at(chain)).points)
 }

@@ -19,21 +19,32 @@ const others: Str = embed "others.txt"
 
 const all: List<Text> = every_form()
 
-// The lookups depend on this, which the build works out.
+// The proofs depend on these, which the build works out.
 const is_in_order: Bool = all.is_sorted()
+const has_no_scraps: Bool = all.all(word => word.size >= shortest)
 
 // Whether the letters are anywhere in the list.
 pub spec fn is_listed(letters: [u8]) -> Bool { all.any(word => word.bytes == letters) }
 
+pub spec fn is_start_of_listed(letters: [u8]) -> Bool {
+  all.any(word => word.bytes.starts_with(letters))
+}
+
+pub proof fn starts_of_words_begin_words(letters: [u8], size: Int) {
+  require is_listed(letters) and 0 <= size <= letters.size
+  claim is_start_of_listed(letters[..size])
+}
+
 pub fn is_word(letters: Str) -> Bool {
   claim result == is_listed(letters.bytes)
+  claim if result { letters.size >= shortest }
 
-  prove is_in_order
+  prove is_in_order and has_no_scraps
   first_from(all, letters) == letters
 }
 
 pub fn begins_word(letters: Str) -> Bool {
-  claim result == all.any(word => word.starts_with(letters))
+  claim result == is_start_of_listed(letters.bytes)
 
   prove is_in_order
   first_from(all, letters) is some(word) and word.starts_with(letters)
