@@ -1,17 +1,30 @@
 // What's said about a night once it's over.
-import ./night { Haul, Night, haul_of }
+import ./night { Haul, Move, Night, haul_of }
 import ./search
 import ./shift { Shift }
 
-pub fn best_haul(night: Night) -> Haul? { night.hauls.max_by(haul => haul.points) }
+pub fn best_haul(night: Night) -> Haul? {
+  claim (result is none) == night.hauls.is_empty()
+  claim if result is some(best) {
+    night.hauls.has(best) and every haul in night.hauls { haul.points <= best.points }
+  }
+
+  night.hauls.max_by(haul => haul.points)
+}
 
 // The best word that was ever on the screens and never lifted, if it beats all those that were.
 pub fn one_that_got_away(shift: Shift) -> Haul? {
-  var night = Shift { ..shift, moves: [] }.replay()
+  best_missed(Shift { ..shift, moves: [] }.replay(), shift.moves)
+}
+
+fn best_missed(take night: Night, moves: [Move]) -> Haul? {
   var chances = List<Haul>()
-  for move in shift.moves {
-    if move is :lift(_) | :wait and search.best_word(night.bay) is some(chain) {
-      chances.push(haul_of(night.bay.jellies_at(chain)))
+  for move in moves {
+    // A wave's best word isn't enough, since it may turn out to be one that's lifted elsewhere.
+    if move is :lift(_) | :wait {
+      chances.extend(
+        search.every_word(night.bay).map(chain => haul_of(night.bay.jellies_at(chain)))
+      )
     }
 
     _ = night.play(move)

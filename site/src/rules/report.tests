@@ -1,4 +1,4 @@
-import ./night { Move }
+import ./sample_bays { bay_with, cells }
 
 fn best_move(shift: Shift) -> Move {
   :lift(search.best_word(shift.replay().bay) else panic("this swarm opens with words"))
@@ -14,4 +14,20 @@ test "a word gets away from someone who waits, but not from someone who lifts it
 test "a night with no moves has nothing to report" {
   shift = Shift { tide: :neap, seed: 5 }
   expect one_that_got_away(shift) is none and best_haul(shift.replay()) is none
+}
+
+const first_pile = cells([(0, 0), (0, 1), (0, 2), (0, 3), (0, 4)])
+
+// The golden WATER is worth 300, the golden BLUE 160, and the plain WATER only 150.
+test "a word that was lifted without its gold neither gets away, nor hides one that did" {
+  night = Night.resuming(bay_with(["water", "", "Water", "", "Blue"]), [[]])
+  expect best_missed(night, [:lift(first_pile)])
+    == Haul { word: "blue", points: 160, is_golden: true }
+}
+
+test "the best word is the one that scored most, and not the longest" {
+  var night = Night.resuming(bay_with(["water", "", "Blue"]), [[], []])
+  expect night.play(:lift(first_pile))
+    and night.play(:lift(cells([(2, 0), (2, 1), (2, 2), (2, 3)])))
+  expect best_haul(night)?.word == "blue"
 }
