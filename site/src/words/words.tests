@@ -26,3 +26,16 @@ test "the list is large, in order, and holds only letters that are in the swarm"
   expect all.size > 20_000 and all.is_sorted()
   expect all.all(word => word.bytes.all(letter => letter is 'a'..='p' | 'r'..='z'))
 }
+
+test "every entry of every list is a word, however long" {
+  for entry in each(nouns, verbs, adjectives, strong_verbs, others).words() {
+    stem = entry.trim_chars(ascii_set("*+"))
+    expect is_word(stem) or stem.size < 3
+  }
+
+  expect is_word("shipwrecking") and is_word("transferring")
+}
+
+test "a form that needs a mark isn't made without it" {
+  expect not is_word(each("bigly", "blackly", "abandoner", "abandonned"))
+}
