@@ -1,5 +1,8 @@
+import json
 import test_tabs { css, wait }
 import ../playing { face, open_game, painted, readout, tap, type_keys }
+import ../rules/search
+import ../rules/shift { Shift }
 
 with test_tabs
 
@@ -91,4 +94,24 @@ test "a hint traces a word, and is only paid for once a wave" {
   expect tab.count(css(".hauls li")) == 3 and tab.is_disabled("Hint, 0 left")
   tab.press("?")
   expect readout(tab) == "There are no hints left tonight."
+}
+
+test "a hint that wasn't used has to be paid for again after a wave" {
+  tab = open_game()
+  tab.press("?")
+  tab.press("down")
+  expect tab.count(css(".word")) == 0
+  tab.click("Hint, 2 left")
+  expect tab.count(css(".word")) == 1 and tab.is_visible("Hint, 1 left")
+}
+
+// Lifting the best word each time leaves this swarm with none after seven waves.
+test "a hint costs nothing when there's no word to find" {
+  var shift = Shift { tide: :neap, seed: 44 }
+  while search.best_word(shift.replay().bay) is some(chain) { shift.moves.push(:lift(chain)) }
+  tab = open_game()
+  tab.store(:local, "shift", json.encode(shift))
+  tab.click("Hint, 3 left")
+  expect readout(tab) == "There's no word to find. Let the next wave in."
+  expect tab.is_visible("Hint, 3 left")
 }

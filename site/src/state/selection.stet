@@ -23,6 +23,9 @@ pub live haul = if game.night.bay.flaw(@cells) is none { some(haul_of(@jellies))
 
 pub live forecast = Forecast(game.night, @cells)
 
+// Whatever happens to the piles, the chain is never left on an empty cell.
+tested claim @jellies.size == @cells.size
+
 pub fn clear() {
   @trace = Trace()
   @complaint = none

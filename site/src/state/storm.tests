@@ -1,5 +1,5 @@
 import test_tabs { BrowserTab, css, wait }
-import ../playing { open_game, readout, tap }
+import ../playing { open_game, piles, readout, tap }
 
 with test_tabs
 
@@ -50,4 +50,16 @@ test "the other tides wait for ever" {
   tab.click("Let it in")
   wait(17s)
   expect waves_left(tab) == "23 waves left"
+}
+
+test "two tabs whose clocks run out together let in one wave, and not two" {
+  set_time_limit(2m)
+  (first, second) = (open_storm(), open_game())
+  second.resize(390, 600)
+  first.click("Let it in")
+  wait(5700ms)
+  expect [first, second].flat_map(tab => tab.texts(css(".seconds"))) == ["10 s", "10 s"]
+  wait(12s)
+  expect [waves_left(first), waves_left(second)] == ["22 waves left", "22 waves left"]
+  expect piles(first) == piles(second)
 }

@@ -1,5 +1,5 @@
 import test_tabs { BrowserTab, css, wait }
-import ../playing { canvas, drag, face, oasis, open_game, readout, tap }
+import ../playing { canvas, drag, face, oasis, open_game, readout, tap, type_keys }
 
 with test_tabs
 
@@ -61,4 +61,13 @@ test "the figures stay on the screen, and clear of the pumps and the piles" {
       expect box.x >= 0.0 and box.x + box.width <= F64(width) and box.y + box.height <= F64(height)
     }
   }
+}
+
+test "a wave that no screen drew is still counted as drifting" {
+  tab = open_game()
+  type_keys(tab, "123456789")
+  tab.click("Let it in")
+  expect ledger(tab) == "42 arrived, 6 drifting, 36 stuck, 0 rescued"
+  tab.click("Let it in")
+  expect ledger(tab) == "45 arrived, 3 drifting, 42 stuck, 0 rescued"
 }

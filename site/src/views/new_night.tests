@@ -35,3 +35,12 @@ test "today's swarm is the one that the page opened with, and any other is diffe
   tab.click("Neap tide")
   expect piles(tab) == todays
 }
+
+test "a night that's given up sets no record" {
+  tab = open_game()
+  drag(tab, face)
+  tab.click("New night")
+  tab.click("Neap tide")
+  tab.click("New night")
+  expect tab.count(css(".tides button")) == 3 and tab.count(css(".tides b")) == 0
+}

@@ -95,3 +95,10 @@ test "the water is brightest where the draw is strongest, and dark at a shut scr
   wait(2s)
   expect water_brightness(tab, 6) < weak - 5
 }
+
+test "a jellyfish that has nowhere to go has no outline" {
+  tab = open_game()
+  type_keys(tab, "123456789")
+  wait(2s)
+  for lane, height in [5, 4, 4, 5, 4, 3, 3, 4, 4] { expect not has_outline(tab, (lane, height)) }
+}
