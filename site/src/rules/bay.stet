@@ -98,6 +98,7 @@ pub spec fn Bay.is_in_water(self, jelly: Jelly) -> Bool {
 // The water carries in each drifting jellyfish in turn, and divides afresh after each one. Any that
 // are left when no screen draws go on drifting.
 pub fn Bay.surge(edit self) {
+  // Each jellyfish lands just where wave.stet says, and those that don't are the last in line.
   claim @piles == wave.landed(old @piles, old @is_shut, old @drifting)
   claim (old @drifting).ends_with(@drifting)
   claim every jelly in old @drifting { @is_in_water(jelly) }

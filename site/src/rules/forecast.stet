@@ -37,11 +37,6 @@ pub fn Forecast.new(night: Night, traced: [Cell]) -> Forecast {
 
   var cleared = copy night.bay
   _ = cleared.lift(traced) catch _ {}
-  prove every pile in night.bay.piles { without(pile, []) == pile }
-  prove every lane in 0..lane_count {
-    cleared.piles[lane] == without(night.bay.piles[lane], lifted)
-  }
-
   prove cleared.piles == night.bay.piles.map(pile => without(pile, lifted))
 
   var after = copy night

@@ -26,10 +26,9 @@ pub data Haul { word: Text, points: Int, is_golden: Bool }
 pub fn haul_of(jellies: [Jelly]) -> Haul {
   require jellies.size <= lane_count * lane_depth
   claim never panics
-  spec letters = jellies.size
   claim result.word.bytes == jellies.map(jelly => u8(jelly.letter))
   claim result.is_golden == any jelly in jellies { jelly.is_golden }
-  claim result.points == letters * (letters - 2) * if result.is_golden { 20 } else { 10 }
+  claim result.points == jellies.size * (jellies.size - 2) * if result.is_golden { 20 } else { 10 }
 
   is_golden = jellies.any(jelly => jelly.is_golden)
   points = 10 * jellies.size * (jellies.size - 2)
@@ -88,12 +87,7 @@ fn admit_wave(edit bay: Bay, waves: [List<Drifter>], number: Int) {
   )
 
   wave = waves.get(number) else return
-  for i, drifter in wave {
-    invariant bay.drifting.starts_with(old bay.drifting)
-    invariant are_dealt_as(bay.drifting[old bay.drifting.size..], wave[..i])
-
-    bay.admit(drifter)
-  }
+  for drifter in wave { bay.admit(drifter) }
 }
 
 pub fn Night.ending(self) -> Ending? {
@@ -196,18 +190,10 @@ pub fn Night.play(edit self, move: Move) -> Bool {
     else => @hauls == old @hauls
   }
 
-  // Unless the night is over, the next wave of the deal then arrives, behind any that are still
-  // drifting. No other jellyfish ever does.
+  // Each wave that lands is followed by the next of the deal, and no other jellyfish ever arrives.
   claim @waves == old @waves
   claim if result and move is :lift(_) | :wait {
-    spec newcomers = @bay.arrived - old @bay.arrived
-    0 <= newcomers <= @bay.drifting.size
-      and are_dealt_as(
-        @bay.drifting[@bay.drifting.size - newcomers..],
-        if @ending() is none { @waves[@waves_landed] } else { [] },
-      )
-      and (old @bay.drifting).ends_with(@bay.drifting[..@bay.drifting.size - newcomers])
-      and @hints_left == old @hints_left
+    @has_admitted_next_wave(old @bay.arrived, old @bay.drifting) and @hints_left == old @hints_left
   }
 
   // A pump is only ever shut briefly.
@@ -223,6 +209,18 @@ pub fn Night.play(edit self, move: Move) -> Bool {
       proof grid.a_chain_fits_the_grid(cells)
       @hauls.push(haul_of(@bay.jellies_at(cells)))
       @bay.lift(cells) catch _ { panic("a word with no flaw was refused") }
+
+      // The word has cleared each blocked screen that it was lifted from.
+      prove every lane in 0..lane_count {
+        @bay.is_blocked(lane)
+          == ((old @bay).is_blocked(lane) and not cells.any(cell => cell.lane == lane))
+      }
+
+      prove dark_districts(@bay) == range_list(0, lane_count).count(lane => {
+        old @bay.is_shut[lane]
+          or ((old @bay).is_blocked(lane) and not cells.any(cell => cell.lane == lane))
+      })
+
       @land_wave(goodwill(cells.size))
     }
     :wait => @land_wave(0)
@@ -234,13 +232,30 @@ pub fn Night.play(edit self, move: Move) -> Bool {
   true
 }
 
+// Whether the next wave has arrived, unless the night is over, behind any that are still drifting.
+spec fn Night.has_admitted_next_wave(self, had_arrived: Int, were_drifting: [Jelly]) -> Bool {
+  opaque
+
+  left_behind = @bay.drifting.size - (@bay.arrived - had_arrived)
+  next_wave = if @ending() is none { @waves[@waves_landed] } else { [] }
+  0 <= left_behind <= @bay.drifting.size
+    and were_drifting.ends_with(@bay.drifting[..left_behind])
+    and are_dealt_as(@bay.drifting[left_behind..], next_wave)
+}
+
 fn Night.land_wave(edit self, earned: Size) {
+  claim @has_admitted_next_wave(old @bay.arrived, old @bay.drifting)
+  claim @waves_landed == old @waves_landed + 1 and @waves == old @waves
+  claim @hauls == old @hauls and @hints_left == old @hints_left and @bay.rescued == old @bay.rescued
+  claim every lane in 0..lane_count { not @bay.is_shut[lane] }
   claim @bay.piles == landed(old @bay.piles, old @bay.is_shut, old @bay.drifting)
   claim every lane in 0..lane_count {
     if (old @bay).draw(lane) == 0 { @bay.piles[lane] == old @bay.piles[lane] }
   }
 
   claim every jelly in old @bay.drifting { @bay.is_in_water(jelly) }
+
+  claim @patience == (old @patience + earned - dark_districts(old @bay)).clamp(0, full_patience)
 
   // A town whose lights are all on never loses patience.
   claim if every lane in 0..lane_count { (old self).bay.draw(lane) > 0 } {

@@ -15,10 +15,6 @@ pub fn stuck_cells(bay: Bay) -> List<Cell> {
 
   var cells = List<Cell>()
   for lane in 0..lane_count {
-    invariant every cell: Cell {
-      cells.has(cell) == (bay.has_jelly(cell) and cell.lane < lane)
-    }
-
     for row in 0..bay.piles[lane].size {
       invariant every cell: Cell {
         cells.has(cell)
@@ -43,7 +39,6 @@ fn extensions(bay: Bay, chains: [Chain]) -> List<Chain> {
   cells = stuck_cells(bay)
   var longer = List<Chain>()
   for i, chain in chains {
-    invariant every grown in longer { grows_from(bay, grown, chains) }
     invariant every grown: Chain {
       if grows_from(bay, grown, chains[..i]) { longer.has(grown) }
     }
@@ -59,16 +54,8 @@ fn extensions(bay: Bay, chains: [Chain]) -> List<Chain> {
       }
 
       proof one_more_link(bay, chain, cell)
-      prove (chain + [cell])[..chain.size] == chain
       is_in_reach = chain.last()?.touches(cell) else true
       if is_in_reach and not chain.has(cell) { longer.push(chain + [cell]) }
-    }
-
-    prove every grown: Chain {
-      if grows_from(bay, grown, [chain]) { longer.has(grown) }
-    } by {
-      prove grown == chain + [grown[grown.size - 1]]
-      prove cells.has(grown[grown.size - 1])
     }
   }
 
@@ -125,12 +112,12 @@ pub fn every_word(bay: Bay) -> List<Chain> {
   var chains: List<Chain> = [[]]
   spec var size = 0
   while not chains.is_empty() {
-    invariant size >= 0 and every chain in chains { bay.has_chain(chain) and chain.size == size }
     invariant every word in found { bay.can_lift(word) }
     invariant every word: Chain {
       if bay.can_lift(word) and word.size <= size { found.has(word) }
     }
 
+    // Every word that's still to be found begins with one of the chains.
     invariant begin_all_words(bay, chains, size)
 
     longer = extensions(bay, chains)

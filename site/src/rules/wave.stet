@@ -61,11 +61,9 @@ pub proof fn the_clearer_screen_takes_more(
   draws = pulls(piles, is_shut)
   prove every draw in draws { 0 <= draw <= 216 }
   prove draws.sum() <= 216 * lane_count
-  prove draws[clearer] >= draws[other] + 7 by {
-    cases piles[clearer].size
-    cases piles[other].size
-  }
+  prove draws[clearer] >= draws[other] + 7 by { cases piles[other].size }
 
+  // So the exact shares are over three offsets apart, and rounding moves each by less than one.
   stretch_is_in_proportion(draws, clearer)
   stretch_is_in_proportion(draws, other)
 }
@@ -90,11 +88,9 @@ pub proof fn a_gap_drives_nothing_away(
 
   before = pulls(piles, is_shut)
   after = pulls(piles.with_item_at(lane, cleared), is_shut)
+
+  // Only this screen pulls harder, so its share widens at both edges.
   prove after[lane] >= before[lane]
   prove after == before.with_item_at(lane, after[lane])
   prove after[..lane] == before[..lane]
-  gained = after[lane] - before[lane]
-  prove after.sum() == before.sum() + gained
-  prove after[..lane + 1].sum() == before[..lane + 1].sum() + gained
-  prove 0 <= offset * gained <= gained * bay_width
 }

@@ -30,11 +30,6 @@ pub spec fn is_start_of_listed(letters: [u8]) -> Bool {
   all.any(word => word.bytes.starts_with(letters))
 }
 
-pub proof fn starts_of_words_begin_words(letters: [u8], size: Int) {
-  require is_listed(letters) and 0 <= size <= letters.size
-  claim is_start_of_listed(letters[..size])
-}
-
 pub fn is_word(letters: Str) -> Bool {
   claim result == is_listed(letters.bytes)
   claim if result { letters.size >= shortest }
@@ -46,7 +41,6 @@ pub fn is_word(letters: Str) -> Bool {
 pub fn begins_word(letters: Str) -> Bool {
   claim result == is_start_of_listed(letters.bytes)
 
-  prove is_in_order
   first_from(all, letters) is some(word) and word.starts_with(letters)
 }
 

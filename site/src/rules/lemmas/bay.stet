@@ -1,7 +1,7 @@
 part of bay
 
 // Two places in the piles never hold the same jellyfish.
-pub proof fn stuck_in_one_place(bay: Bay, lane: Lane, row: Int, other_lane: Lane, other_row: Int) {
+proof fn stuck_in_one_place(bay: Bay, lane: Lane, row: Int, other_lane: Lane, other_row: Int) {
   require 0 <= row < bay.piles[lane].size and 0 <= other_row < bay.piles[other_lane].size
   require bay.piles[lane][row].id == bay.piles[other_lane][other_row].id
   claim lane == other_lane and row == other_row
@@ -9,8 +9,6 @@ pub proof fn stuck_in_one_place(bay: Bay, lane: Lane, row: Int, other_lane: Lane
   id = bay.piles[lane][row].id
   prove bay.piles.sum(pile => copies(pile, id)) <= 1
   prove copies(bay.piles[lane], id) >= 1 and copies(bay.piles[other_lane], id) >= 1
-  prove lane == other_lane
-  prove copies(bay.piles[lane], id) <= 1
 }
 
 // So taking a jellyfish from its own pile is the same as filtering it out of them all.
@@ -32,16 +30,9 @@ proof fn removing_is_filtering(bay: Bay, lane: Lane, row: Int) {
   } by {
     stuck_in_one_place(bay, lane, row, each, other)
   }
-
-  removing_the_only_copy(bay.piles[lane], row)
 }
 
-proof fn removing_the_only_copy(pile: [Jelly], row: Int) {
-  require 0 <= row < pile.size
-  require every other in 0..pile.size { other == row or pile[other] != pile[row] }
-  claim pile.filter(jelly => jelly != pile[row]) == pile[..row] + pile[row + 1..]
-}
-
+// Jellyfish can be taken away one at a time.
 proof fn filtering_one_more(pile: [Jelly], gone: [Jelly], next: Jelly) {
   claim without(pile, gone).filter(jelly => jelly != next) == without(pile, gone + [next])
 }
@@ -57,6 +48,4 @@ proof fn not_yet_lifted(bay: Bay, cells: [Cell], word: [Jelly], done: Int) {
   } by {
     stuck_in_one_place(bay, cells[i].lane, cells[i].row, cells[done].lane, cells[done].row)
   }
-
-  prove not word[..done].has(word[done])
 }

@@ -14,10 +14,6 @@ proof fn one_more_link(bay: Bay, chain: [Cell], cell: Cell) {
     == (bay.has_jelly(cell)
       and not chain.has(cell)
       and (chain.is_empty() or chain[chain.size - 1].touches(cell)))
-
-  longer = chain + [cell]
-  prove longer[chain.size] == cell
-  prove every i in 0..chain.size { longer[i] == chain[i] }
 }
 
 // Whether the chains include the first `size` cells of every word that has so many.
@@ -55,9 +51,5 @@ proof fn no_word_is_dropped(
     if bay.can_lift(word) and word.size > size { promising.any(chain => chain == word[..size + 1]) }
   } by {
     starts_of_chains(bay, word, size + 1)
-    words.starts_of_words_begin_words(bay.letters_in(word), size + 1)
-    prove word[..size + 1][..size] == word[..size]
-    prove grows_from(bay, word[..size + 1], chains)
-    prove longer.any(chain => chain == word[..size + 1])
   }
 }

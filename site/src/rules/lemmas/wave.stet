@@ -5,11 +5,6 @@ proof fn shares_are_apart(draws: [Int], left: Int, right: Int, offset: Int) {
   require every draw in draws { draw >= 0 }
   require left < right
   claim not (is_in_share(draws, left, offset) and is_in_share(draws, right, offset))
-
-  if 0 <= left and right < draws.size {
-    prove draws[..right] == draws[..left + 1] + draws[left + 1..right]
-    prove draws[..left + 1].sum() <= draws[..right].sum()
-  }
 }
 
 // One more jellyfish changes just the pile in whose share it's drifting.
@@ -32,7 +27,6 @@ pub proof fn one_more_lands(
   }
 
   draws = pulls(landed(piles, is_shut, wave[..done]), is_shut)
-  prove wave[..done + 1][..done] == wave[..done]
   prove every each in 0..lane_count {
     if each != lane { not is_in_share(draws, each, wave[done].offset) }
   } by {
@@ -54,13 +48,7 @@ pub proof fn still_water_lands_nothing(
 
   if done < wave.size {
     earlier = wave[..wave.size - 1]
-    prove earlier[..done] == wave[..done]
     still_water_lands_nothing(piles, is_shut, earlier, done)
-    draws = pulls(landed(piles, is_shut, earlier), is_shut)
-    prove draws.sum() == 0
-    prove every lane in 0..lane_count { not is_in_share(draws, lane, wave[wave.size - 1].offset) }
-  } else {
-    prove wave[..done] == wave
   }
 }
 
@@ -72,21 +60,10 @@ proof fn stretch_is_in_proportion(draws: [Int], lane: Int) {
     < (stretch(draws, lane) + 1) * draws.sum()
 
   total = draws.sum()
-  prove draws[..lane + 1].sum() == draws[..lane].sum() + draws[lane]
-  prove 0 <= draws[..lane].sum() and draws[..lane + 1].sum() <= total
   first = (draws[..lane].sum() * bay_width + total - 1) / total
   end = (draws[..lane + 1].sum() * bay_width + total - 1) / total
-  prove (first - 1) * total < draws[..lane].sum() * bay_width <= first * total
-  prove (end - 1) * total < draws[..lane + 1].sum() * bay_width <= end * total
-  prove 0 <= first <= end <= bay_width
   prove every offset in 0..bay_width { is_in_share(draws, lane, offset) == (first <= offset < end) }
   count_between(bay_width, first, end)
-  count_same(
-    range_list(0, bay_width),
-    offset => is_in_share(draws, lane, offset),
-    offset => first <= offset < end,
-  )
-  prove stretch(draws, lane) == end - first
 }
 
 proof fn count_between(size: Int, first: Int, end: Int) {
