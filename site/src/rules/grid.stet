@@ -17,9 +17,9 @@ pub fn Cell.height(self) -> Int { 2 * @row + @lane % 2 }
 
 pub fn Cell.touches(self, other: Cell) -> Bool {
   // Two round jellyfish touch when their centers are exactly one width apart. Lanes are √3 half
-  // widths apart, so this is Pythagoras.
+  // widths apart, so this is Pythagoras. It doesn't call `height`, which it's checking.
   spec across = @lane - other.lane
-  spec up = @height() - other.height()
+  spec up = 2 * (@row - other.row) + @lane % 2 - other.lane % 2
   claim result == (3 * across * across + up * up == 4)
 
   match (@lane - other.lane).abs() {
