@@ -27,26 +27,53 @@ progress and your best scores are kept in the browser. "How to play" lists the k
 
 ## The rules that it keeps
 
-These are proved for every bay and every move, of any call that returns:
+The page makes every move through `Night.play`. These are proved for every night and every move, and
+so is that a move always ends, without a panic.
 
-- **A word is an unbroken chain.** Jellyfish can be lifted exactly when there are three or more, all
-  stuck, each touching the one before, none used twice, and the word list accepts them. Those
-  jellyfish are rescued, none is rescued in any other way, and a refused move changes nothing.
-  Reading their letters, looking those up in the list, and that cells which touch are drawn
-  touching are only tested.
-- **A fully blocked or closed screen draws no water,** and no jellyfish lands on it. Every other
-  screen does draw, and a wave leaves jellyfish behind in the bay only if no screen does.
+- **A word is an unbroken chain.** Until the night ends, jellyfish can be lifted exactly when there
+  are three or more, all stuck, each touching the one before, none used twice, and their letters
+  spell a word in the list. Those jellyfish are rescued, and none is rescued in any other way. The
+  rest stay in their own piles, in order, and a refused move changes nothing.
+- **A fully blocked or closed screen draws no water.** No jellyfish lands on a closed screen, or on a
+  blocked one that the move's word didn't clear. Every other screen does draw, and a wave leaves
+  jellyfish behind in the bay only if no screen does.
 - **Every jellyfish that has arrived is in exactly one place:** drifting, stuck or rescued. The
-  three counts add up to the arrivals.
-- **Gaps draw the swarm.** Of two running screens, the clearer draws more. A word raises the draw of
-  each running screen that it's lifted from, and changes no other's. That a wave is shared among
-  the screens by those draws is only tested, though the function that picks a screen is proved.
-- **A pump is shut only briefly, and at a price.** Every pump restarts after a wave. Patience changes
-  just as it says above, and switching a pump costs nothing until a wave lands.
+  three counts add up to the arrivals. After each wave but the night's last, the next in the deal
+  arrives, and no move brings any other jellyfish.
+- **Gaps draw the swarm.** After a word or a wait, each jellyfish lands on the screen in whose share
+  of the bay it's drifting, by the rule under "Choices" below. Of two running screens with room, the
+  clearer takes from more of the bay. Clearing one screen never turns away the next jellyfish if it
+  was heading there. A word raises the draw of each running screen that it's lifted from, and
+  changes no other's.
+- **A pump is shut only briefly, and at a price.** A switch works that pump and does nothing else.
+  Every pump restarts after a wave, and patience changes just as it says above. The night ends
+  exactly when patience or the waves run out.
+- **The score is as it says above,** and only words and the patience left at dawn add to it.
 
-These are only tested: the spelling of words' forms, the deal, the score, the forecast, hints, how hard
-each tide is, the storm's clock, saving, the pointer and the keys, and the figures and drawings that
-show the game. The scenery has only been looked at, and nobody has listened to the sounds.
+These are proved of the functions that the page asks, for any call that returns:
+
+- **The forecast is what the move then does.** It gives each drifting jellyfish the pile that it
+  joins, or none if it stays adrift, and gives the draws and the patience that follow. The move is
+  lifting the traced word, or waiting if there isn't one. So "Let it in" with a word traced isn't
+  what was forecast.
+- **The search misses nothing.** A hint is a word that can be lifted, no other scores more, and
+  there's none only when no word can be lifted. Typed letters find just the chains that spell them.
+
+### Where the proofs stop
+
+These are only tested:
+
+- **What goes in:** which words the list holds and how their forms are spelled, the deal and the
+  piles that it opens with, and the grid's size.
+- **What passes the rules a move:** the pointer, the keys, the storm's clock, and saving and replaying
+  a night, in one tab or two. That a traced chain stays on stuck jellyfish is a `tested claim`.
+- **What shows their answers:** the figures, the outlines and the drawing, including that cells which
+  touch are drawn touching.
+- **The rest of the game:** when a hint is charged for, the best scores, the word that got away, and
+  how hard each tide is.
+
+The scenery has only been looked at, and nobody has listened to the sounds. A saved night isn't
+trusted: its types are checked as it's read, and its moves go through `Night.play` again.
 
 ## Choices that the brief left open
 
@@ -62,7 +89,8 @@ show the game. The scenery has only been looked at, and nobody has listened to t
 
 | In site/src/ | |
 |-|-|
-| rules/ | The game as plain values, with its claims. Start at bay.stet and night.stet. |
+| rules/ | The game as plain values, with its claims. Start at bay.stet and night.stet. wave.stet says where a wave should land, for the claims alone. |
+| rules/lemmas/ | The longer steps of the proofs. |
 | words/ | The word lists, and the spelling rules that expand them when the page is built. |
 | state/ | The saved night, the chain that's being traced, the pointer, the keys and the sound. |
 | picture/ | Everything on the canvas. It reads the game, and never changes it. |
