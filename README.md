@@ -42,9 +42,9 @@ so is that a move always ends, without a panic.
   arrives, and no move brings any other jellyfish.
 - **Gaps draw the swarm.** After a word or a wait, each jellyfish lands on the screen in whose share
   of the bay it's drifting, by the rule under "Choices" below. Of two running screens with room, the
-  clearer takes from more of the bay. Clearing one screen never turns away the next jellyfish if it
-  was heading there. A word raises the draw of each running screen that it's lifted from, and
-  changes no other's.
+  clearer takes from more of the bay. If the next jellyfish is heading for a screen, it still is once
+  that screen alone is made clearer. A word raises the draw of each running screen that it's lifted
+  from, and changes no other's.
 - **A pump is shut only briefly, and at a price.** A switch works that pump and does nothing else.
   Every pump restarts after a wave, and patience changes just as it says above. The night ends
   exactly when patience or the waves run out.
