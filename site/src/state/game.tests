@@ -15,6 +15,15 @@ test "two tabs play one night, and a move in one lets go of the other's chain" {
   expect first.texts(css(".hauls li")) == ["OASIS 150", "FACE 80"] and piles(first) == piles(second)
 }
 
+// A tab that's frozen, or in the browser's back and forward cache, misses what the others save.
+test "a tab that has been asleep doesn't undo what was played in another" {
+  tab = open_game()
+  further_on = json.encode(Shift { tide: :neap, seed: 20270301, moves: [:wait, :wait, :wait] })
+  tab.store(:local, "shift", further_on, is_heard: false)
+  tab.click("Shut pump 1")
+  expect tab.stored(:local, "shift") == further_on and tab.is_visible("21 waves left")
+}
+
 test "a save that's been tampered with can't break a rule" {
   tab = open_blank_tab()
   tab.set_frame_rate(2)
