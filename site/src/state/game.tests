@@ -1,6 +1,6 @@
 import json
-import test_tabs { css, open_blank_tab }
-import ../playing { drag, face, oasis, open_game, piles, readout, tap }
+import test_tabs { css, open_blank_tab, wait }
+import ../playing { drag, face, oasis, open_game, piles, readout, tap, type_keys }
 import ../rules/grid { Cell }
 
 with test_tabs
@@ -22,6 +22,39 @@ test "a tab that has been asleep doesn't undo what was played in another" {
   tab.store(:local, "shift", further_on, is_heard: false)
   tab.click("Shut pump 1")
   expect tab.stored(:local, "shift") == further_on and tab.is_visible("21 waves left")
+}
+
+type Act = lift | let_wave_in | switch_pump | hint | wait_for_storm | new_night
+
+// The night that the tab last saw is a storm, so that its clock can act too.
+test "whatever a tab that's behind does, it saves nothing and catches up" {
+  set_time_limit(2m)
+  seen = Shift { tide: :storm, seed: 5, moves: [:wait] }
+  unseen = each(Shift { ..seen, moves: [:wait, :wait] }, Shift { tide: :spring, seed: 7 })
+  tab = open_game()
+  tab.resize(390, 600)
+  for act in Act.all {
+    tab.store(:local, "shift", json.encode(seen))
+    tab.store(:local, "shift", json.encode(unseen), is_heard: false)
+    match act {
+      :lift => {
+        type_keys(tab, "tree")
+        tab.press("enter")
+      }
+      :let_wave_in => tab.click("Let it in")
+      :switch_pump => tab.click("Shut pump 1")
+      :hint => tab.click("Hint, 3 left")
+      :wait_for_storm => wait(16s)
+      :new_night => {
+        tab.click("New night")
+        tab.click("Neap tide")
+      }
+    }
+
+    expect (act, tab.stored(:local, "shift")) == (act, some(json.encode(unseen)))
+    expect tab.texts(css(".ledger b"))[0] == "{unseen.replay().bay.arrived}"
+    expect tab.count(css(".word")) == 0
+  }
 }
 
 test "a save that's been tampered with can't break a rule" {

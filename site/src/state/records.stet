@@ -6,10 +6,18 @@ import ../rules/swarm { Tide }
 data Records { best: Map<Text, Int> = Map() }
 Records is Json
 
+fn Records.enter(edit self, tide: Tide, score: Int) {
+  // No best score is ever lowered or lost.
+  claim every name, best in old @best { @best.get(name) is some(now) and now >= best }
+  claim @best.get(tide.name) is some(best) and best >= score
+
+  @best[tide.name] = score
+}
+
 live saved = storage.slot("records", Records {})
 
 pub fn best_on(tide: Tide) -> Int? { @saved.value.best.get(tide.name) }
 
 pub fn enter(tide: Tide, score: Int) {
-  if score > (best_on(tide) else 0) { @saved.change(it => it.best[tide.name] = score) }
+  if score > (best_on(tide) else 0) { @saved.change(it => it.enter(tide, score)) }
 }

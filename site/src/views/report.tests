@@ -82,3 +82,12 @@ test "a worse night leaves the record standing" {
   wait(3s)
   expect tab.texts(css(".total")) == ["0 your best is 80"]
 }
+
+test "a record that was set while the tab was asleep is left standing too" {
+  tab = open_game()
+  drag(tab, face)
+  tab.store(:local, "records", `{"best":{"neap":5000}}`, is_heard: false)
+  cause_blackout(tab)
+  wait(3s)
+  expect tab.texts(css(".total")) == ["80 your best is 5,000"]
+}
