@@ -25,13 +25,25 @@ pub fn todays_seed() -> Seed {
   10_000 * Int(today.year) + 100 * Int(today.month) + Int(today.day)
 }
 
-pub fn begin(tide: Tide, seed: Seed) { @saved.set(Shift { tide, seed }) }
+// A tab that has been asleep may have missed another's moves. What the player did there was meant
+// for a night that has gone, so this then catches up in place of saving, and returns false.
+fn save(next: Shift) -> Bool {
+  seen = copy @shift
+  @saved.change(it => {
+    is_up_to_date = it == seen
+    if is_up_to_date { it = next }
+    is_up_to_date
+  })
+}
 
-// Returns false if the rules refuse the move.
+// Returns false if the tab was behind.
+pub fn begin(tide: Tide, seed: Seed) -> Bool { save(Shift { tide, seed }) }
+
+// Returns false if the rules refuse the move, or the tab was behind.
 pub fn play(move: Move) -> Bool {
   var trial = copy @night
   if not trial.play(move) { return false }
-  @saved.set(Shift { ..@shift, moves: @shift.moves + [move] })
+  if not save(Shift { ..@shift, moves: @shift.moves + [move] }) { return false }
   if trial.ending() is not none { records.enter(@shift.tide, trial.score()) }
   announce(move)
   true
@@ -46,6 +58,5 @@ fn announce(move: Move) {
   }
 }
 
-pub fn pay_for_hint() {
-  if not @is_hint_paid { _ = play(:spend_hint) }
-}
+// Returns whether the hint is now paid for.
+pub fn pay_for_hint() -> Bool { @is_hint_paid or play(:spend_hint) }

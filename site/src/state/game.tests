@@ -71,6 +71,9 @@ test "a save that's been tampered with can't break a rule" {
 
 test "the game can still be played when nothing can be saved" {
   tab = open_game()
+
+  // The save that's left behind, if there's one, mustn't be taken for another tab's.
+  if each(false, true) { type_keys(tab, "11") }
   tab.set_storage_full(true)
   drag(tab, face)
   drag(tab, oasis)

@@ -11,7 +11,7 @@ fn Records.enter(edit self, tide: Tide, score: Int) {
   claim every name, best in old @best { @best.get(name) is some(now) and now >= best }
   claim @best.get(tide.name) is some(best) and best >= score
 
-  @best[tide.name] = score
+  @best[tide.name] = max(score, @best.get(tide.name) else 0)
 }
 
 live saved = storage.slot("records", Records {})
@@ -19,5 +19,5 @@ live saved = storage.slot("records", Records {})
 pub fn best_on(tide: Tide) -> Int? { @saved.value.best.get(tide.name) }
 
 pub fn enter(tide: Tide, score: Int) {
-  if score > (best_on(tide) else 0) { @saved.change(it => it.enter(tide, score)) }
+  if score > 0 { @saved.change(it => it.enter(tide, score)) }
 }

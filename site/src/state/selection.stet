@@ -82,8 +82,7 @@ pub fn show_hint() {
   if not game.has_hint {
     complain("There are no hints left tonight.")
   } else if search.best_word(game.night.bay) is some(chain) {
-    game.pay_for_hint()
-    choose(chain)
+    if game.pay_for_hint() { choose(chain) }
   } else {
     complain("There's no word to find. Let the next wave in.")
   }

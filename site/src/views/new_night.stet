@@ -17,8 +17,8 @@ pub view NewNight() {
 
   fn begin(tide: Tide) {
     selection.clear()
-    game.begin(tide, if @is_todays { game.todays_seed() } else { Random.below(1_000_000) })
-    sheets.close()
+    seed = if @is_todays { game.todays_seed() } else { Random.below(1_000_000) }
+    if game.begin(tide, seed) { sheets.close() }
   }
 
   <Dialog aria-label="A new night" on.close={sheets.close()}>
