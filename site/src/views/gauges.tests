@@ -71,3 +71,13 @@ test "a wave that no screen drew is still counted as drifting" {
   tab.click("Let it in")
   expect ledger(tab) == "45 arrived, 3 drifting, 42 stuck, 0 rescued"
 }
+
+test "letting the wave in past a traced word can't spring a blackout" {
+  tab = open_game()
+  type_keys(tab, "123456")
+  tab.click("Let it in")
+  type_keys(tab, "123456oasis")
+  expect gauges(tab)[1] == "6 → 1"
+  tab.click("Let it in")
+  expect gauges(tab)[..2] == ["22:20 23 waves left", "6 → 0"]
+}
