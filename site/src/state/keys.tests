@@ -100,6 +100,8 @@ test "a hint that wasn't used has to be paid for again after a wave" {
   tab = open_game()
   tab.press("?")
   tab.press("down")
+  expect readout(tab) == "The outlines were for TANSIES. Press again to let the wave in."
+  tab.press("down")
   expect tab.count(css(".word")) == 0
   tab.click("Hint, 2 left")
   expect tab.count(css(".word")) == 1 and tab.is_visible("Hint, 1 left")

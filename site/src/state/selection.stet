@@ -115,7 +115,13 @@ pub fn switch_pump(lane: Lane) {
   _ = game.play(:switch_pump(lane))
 }
 
+// While a word is traced, the forecast is for lifting it. So the first press only lets it go, and
+// the player sees what waiting will do before it's done.
 pub fn let_wave_in() {
+  word = @haul.map(haul => haul.word.upper_ascii())
   clear()
-  _ = game.play(:wait)
+  match word {
+    some(dropped) => complain("The outlines were for {dropped}. Press again to let the wave in.")
+    none => _ = game.play(:wait)
+  }
 }
