@@ -37,6 +37,13 @@ test "Enter straight after a refused letter doesn't lift the shorter word" {
   expect readout(tab) == "FACE lifted for 80."
 }
 
+test "typing FARCE doesn't lift FACE" {
+  tab = open_game()
+  type_keys(tab, "farce")
+  tab.press("enter")
+  expect readout(tab) == "FACE +80"
+}
+
 // OASIS can begin at either O of the second pile.
 test "the right arrow moves a word to its other chain" {
   tab = open_game()
