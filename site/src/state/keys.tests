@@ -44,6 +44,39 @@ test "typing FARCE doesn't lift FACE" {
   expect readout(tab) == "FACE +80"
 }
 
+// There's no Z on the screens, and each run of keys that follows the word leaves it as it was.
+test "the first Enter lifts no word from which a letter was left out" {
+  set_time_limit(2m)
+  afterward: List<List<Text>> = [[], ["1", "1"], ["right"], ["backspace", "e"]]
+  tab = open_game()
+  tab.resize(390, 600)
+  for typed in ["facez", "faczez", "facze", "fzace", "zface"] {
+    for keys in afterward {
+      type_keys(tab, typed)
+      for key in keys { tab.press(key) }
+      tab.press("enter")
+      expect (typed, keys, readout(tab)) == (typed, keys, "FACE +80")
+      tab.press("escape")
+    }
+  }
+}
+
+test "a refused letter is forgotten once the word is begun again" {
+  tab = open_game()
+  type_keys(tab, "fz")
+  match each("escape", "backspace", "?", "tap") {
+    "tap" => tap(tab, face)
+    "?" => tab.press("?")
+    key => {
+      tab.press(key)
+      type_keys(tab, "face")
+    }
+  }
+
+  tab.press("enter")
+  expect tab.count(css(".hauls li")) == 1
+}
+
 // OASIS can begin at either O of the second pile.
 test "the right arrow moves a word to its other chain" {
   tab = open_game()
