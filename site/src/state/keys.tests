@@ -42,6 +42,7 @@ test "typing FARCE doesn't lift FACE" {
   type_keys(tab, "farce")
   tab.press("enter")
   expect readout(tab) == "FACE +80"
+  expect tab.is_visible("A letter was left out. Enter again lifts this.")
 }
 
 // There's no Z on the screens, and each run of keys that follows the word leaves it as it was.
@@ -62,6 +63,7 @@ test "the first Enter lifts no word from which a letter was left out" {
 }
 
 test "a refused letter is forgotten once the word is begun again" {
+  set_time_limit(2m)
   tab = open_game()
   type_keys(tab, "fz")
   match each("escape", "backspace", "?", "tap") {

@@ -13,6 +13,9 @@ var trace = Trace()
 // Why the last thing that the player tried didn't work.
 pub var complaint: Text? = none
 
+// Whether a typed letter has been refused since this word was begun.
+var is_letter_left_out = false
+
 // A storm can end the night in the middle of a word.
 pub live cells: List<Cell> = if game.is_over { [] } else { @trace.cells }
 pub live jellies = @cells.filter_map(cell => game.night.bay.jelly_at(cell))
@@ -29,9 +32,13 @@ tested claim @jellies.size == @cells.size
 pub fn clear() {
   @trace = Trace()
   @complaint = none
+  @is_letter_left_out = false
 }
 
-pub fn press(cell: Cell) { change_trace((edit it) => it.press(cell)) }
+pub fn press(cell: Cell) {
+  @is_letter_left_out = false
+  change_trace((edit it) => it.press(cell))
+}
 
 pub fn press_open_water() {
   if @cells.is_empty() {
@@ -43,7 +50,10 @@ pub fn press_open_water() {
 
 pub fn slide_to(cell: Cell) { change_trace((edit it) => it.slide_to(cell)) }
 
-pub fn drop_last() { change_trace((edit it) => it.drop_last()) }
+pub fn drop_last() {
+  change_trace((edit it) => it.drop_last())
+  if @cells.is_empty() { clear() }
+}
 
 fn change_trace(change: fn(edit Trace)) {
   var changed = copy @trace
@@ -66,7 +76,11 @@ pub fn type_letter(letter: Str) {
   so_far = copy @cells
   if chains.get(chains.find_where(chain => chain.starts_with(so_far)) else 0) is some(chain) {
     choose(chain)
-  } else if so_far.is_empty() {
+    return
+  }
+
+  @is_letter_left_out = true
+  if so_far.is_empty() {
     complain("There's no {wanted.upper_ascii()} on the screens.")
   } else {
     complain("No chain spells {wanted.upper_ascii()}.")
@@ -82,6 +96,7 @@ pub fn show_hint() {
   if not game.has_hint {
     complain("There are no hints left tonight.")
   } else if search.best_word(game.night.bay) is some(chain) {
+    clear()
     if game.pay_for_hint() { choose(chain) }
   } else {
     complain("There's no word to find. Let the next wave in.")
@@ -104,10 +119,16 @@ pub fn lift() {
   }
 }
 
-// Someone who types quickly may not have seen that their last letter was refused. So the first
-// Enter after that only dismisses the complaint, and doesn't lift a shorter word than they meant.
+// Someone who types quickly may not have seen that a letter was refused. So the first Enter after
+// that only tells them, and doesn't lift another word than they meant.
 pub fn lift_typed() {
-  if @complaint is none { lift() } else { @complaint = none }
+  if @is_letter_left_out and @haul is not none {
+    complain("A letter was left out. Enter again lifts this.")
+  } else {
+    lift()
+  }
+
+  @is_letter_left_out = false
 }
 
 pub fn switch_pump(lane: Lane) {
