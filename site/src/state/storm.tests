@@ -1,5 +1,7 @@
+import json
 import test_tabs { BrowserTab, css, wait }
-import ../playing { open_game, piles, readout, tap }
+import ../playing { open_game, piles, readout, tap, type_keys }
+import ../rules/shift { Shift }
 
 with test_tabs
 
@@ -62,4 +64,21 @@ test "two tabs whose clocks run out together let in one wave, and not two" {
   wait(12s)
   expect [waves_left(first), waves_left(second)] == ["22 waves left", "22 waves left"]
   expect piles(first) == piles(second)
+}
+
+// F, A and X are drifting, and there's no F or X in the piles.
+fn open_third_wave() -> BrowserTab {
+  tab = open_game()
+  tab.resize(390, 600)
+  tab.store(:local, "shift", json.encode(Shift { tide: :storm, seed: 5, moves: [:wait, :wait] }))
+  tab
+}
+
+test "a letter isn't said to be missing once the storm has brought it in" {
+  set_time_limit(2m)
+  tab = open_third_wave()
+  tab.press("f")
+  expect readout(tab) == "There's no F on the screens."
+  wait(16s)
+  expect piles(tab).any(pile => pile.ends_with("F")) and not readout(tab).contains("no F")
 }
