@@ -82,3 +82,22 @@ test "a letter isn't said to be missing once the storm has brought it in" {
   wait(16s)
   expect piles(tab).any(pile => pile.ends_with("F")) and not readout(tab).contains("no F")
 }
+
+// The complaints are about a letter, a chain, a word that's too short, and a word that was let go.
+test "nothing that was said about one wave is left up after the next" {
+  set_time_limit(2m)
+  tab = open_third_wave()
+  for key in each("x", "r x", "r enter", "? down").words() { tab.press(key) }
+  expect tab.count(css(".complaint")) == 1
+  wait(16s)
+  expect waves_left(tab) == "21 waves left" and tab.count(css(".complaint")) == 0
+}
+
+test "a storm's wave doesn't hide that a letter was left out of the word" {
+  set_time_limit(2m)
+  tab = open_third_wave()
+  type_keys(tab, "tzree")
+  wait(16s)
+  tab.press("enter")
+  expect waves_left(tab) == "21 waves left" and readout(tab) == "TREE +80"
+}
