@@ -1,5 +1,5 @@
 import json
-import test_tabs { css, wait }
+import test_tabs { BrowserTab, becomes_true, css, wait }
 import ../playing { face, open_game, painted, readout, tap, type_keys }
 import ../rules/search
 import ../rules/shift { Shift }
@@ -109,6 +109,29 @@ test "Enter lifts the word after a pump has been clicked, but presses a pump tha
   tab.click("Shut pump 2")
   tab.press("enter")
   expect readout(tab) == "FACE lifted for 80."
+}
+
+// So many words have been lifted that their list has to be scrolled.
+fn open_late_night() -> BrowserTab {
+  var shift = Shift { tide: :neap, seed: 20270301 }
+  for _ in 0..22 {
+    shift.moves.push(:lift(search.best_word(shift.replay().bay) else panic("it has words")))
+  }
+
+  tab = open_game()
+  tab.store(:local, "shift", json.encode(shift))
+  tab
+}
+
+test "the down arrow scrolls the words lifted, and lets no wave in" {
+  set_time_limit(2m)
+  tab = open_late_night()
+  tab.press_in("Mute", "tab")
+  expect tab.is_focused(css(".hauls"))
+  top = tab.bounding_box(css(".hauls li:first-child")).y
+  tab.press("down")
+  expect tab.is_visible("2 waves left")
+  expect becomes_true(5s, () => tab.bounding_box(css(".hauls li:first-child")).y < top)
 }
 
 test "the browser's own shortcuts spell nothing" {
