@@ -134,6 +134,26 @@ test "the down arrow scrolls the words lifted, and lets no wave in" {
   expect becomes_true(5s, () => tab.bounding_box(css(".hauls li:first-child")).y < top)
 }
 
+// Tab stops at a control, or else at something that scrolls.
+test "wherever Tab stops to scroll, the keys that scroll make no move" {
+  set_time_limit(2m)
+  tab = open_late_night()
+  saved = tab.stored(:local, "shift")
+  var scrollers = 0
+  tab.focus("How to play")
+  while not tab.is_focused("Let it in") {
+    tab.press("tab")
+    if tab.count(css("button:focus")) > 0 { continue }
+    scrollers += 1
+    for key in ["down", "up", "space", "pagedown", "pageup", "end", "home"] {
+      tab.press(key)
+      expect (key, tab.stored(:local, "shift") == saved) == (key, true)
+    }
+  }
+
+  expect scrollers > 0
+}
+
 test "the browser's own shortcuts spell nothing" {
   tab = open_game()
   tab.press("ctrl+c")
