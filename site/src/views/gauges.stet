@@ -69,9 +69,9 @@ pub view Ledger() {
   </ul>
 }
 
-// The latest word comes first.
+// The latest word comes first. The down arrow scrolls these, so it's kept from the page's shortcuts.
 pub view Hauls() {
-  <ol class="hauls" aria-label="Words lifted">
+  <ol class="hauls" aria-label="Words lifted" on.keydown.down={event.stop_propagation()}>
     for number, haul in reverse game.night.hauls key number {
       <li class.golden={haul.is_golden}>
         {haul.word.upper_ascii()} " " <small>{haul.points}</small>
