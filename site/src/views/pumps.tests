@@ -1,13 +1,15 @@
 import test_tabs { BrowserTab, wait }
 import ../picture/layout { Point, lane_x, pump_y }
-import ../playing { color_at, dark_districts, face, landings, open_game, piles, readout, tap }
+import ../playing {
+  color_at, dark_districts, face, landings, open_game, piles, readout, tap, type_keys,
+}
 
 with test_tabs
 
-// The ring around a pump is blue while it runs, and amber while it's shut.
+// The ring around a pump is blue while it runs, amber while it's shut, and red at a blocked screen.
 fn is_painted_shut(tab: BrowserTab, lane: Int) -> Bool {
   ring = color_at(tab, Point { x: lane_x(lane), y: pump_y + 21.0 })
-  ring.r > ring.b
+  ring.r > ring.b and ring.g > 150
 }
 
 // Without the sixth screen's 27 parts, X is in the seventh's share when its turn comes.
@@ -53,4 +55,15 @@ test "each shut pump darkens its own district, until the wave has landed" {
   tab.click("Let it in")
   wait(2s)
   expect dark_districts(tab).is_empty()
+}
+
+test "a pump is seen to be shut even when its screen is blocked" {
+  tab = open_game()
+  type_keys(tab, "12345689")
+  tab.click("Let it in")
+  wait(1s)
+  expect piles(tab)[6] == "Screen 7: golden P U S C G golden X" and not is_painted_shut(tab, 6)
+  tab.click("Shut pump 7")
+  wait(1s)
+  expect is_painted_shut(tab, 6)
 }
