@@ -16,6 +16,10 @@ table Signal | light: Int {
 }
 
 fn signal_of(bay: Bay, lane: Lane) -> Signal {
+  // Every switch of a pump shows, and only a screen that draws water looks as if it does.
+  claim (result == :shut) == bay.is_shut[lane]
+  claim (result == :running) == (bay.draw(lane) > 0)
+
   if bay.is_blocked(lane) { :blocked } else if bay.is_shut[lane] { :shut } else { :running }
 }
 
