@@ -20,7 +20,7 @@ fn signal_of(bay: Bay, lane: Lane) -> Signal {
   claim (result == :shut) == bay.is_shut[lane]
   claim (result == :running) == (bay.draw(lane) > 0)
 
-  if bay.is_blocked(lane) { :blocked } else if bay.is_shut[lane] { :shut } else { :running }
+  if bay.is_shut[lane] { :shut } else if bay.is_blocked(lane) { :blocked } else { :running }
 }
 
 pub fn draw(pen: Pen, layout: Layout, bay: Bay, motion: Motion) {
