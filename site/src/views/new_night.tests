@@ -44,3 +44,11 @@ test "a night that's given up sets no record" {
   tab.click("New night")
   expect tab.count(css(".tides button")) == 3 and tab.count(css(".tides b")) == 0
 }
+
+test "a second Enter on New night doesn't give up the night" {
+  tab = open_game()
+  drag(tab, face)
+  tab.press_in("New night", "enter")
+  tab.press("enter")
+  expect tab.texts(css(".hauls li")) == ["FACE 80"]
+}
