@@ -22,7 +22,8 @@ pub view NewNight() {
   }
 
   <Dialog aria-label="A new night" on.close={sheets.close()}>
-    <h2>"A new night"</h2>
+    // The focus starts here, so that one Enter too many doesn't choose a tide.
+    <h2 tabindex="-1" autofocus>"A new night"</h2>
     if game.night.waves_landed > 0 and not game.is_over {
       <p class="muted">"Choosing a tide gives up the night that you're playing."</p>
     }
