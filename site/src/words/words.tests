@@ -39,3 +39,5 @@ test "every entry of every list is a word, however long" {
 test "a form that needs a mark isn't made without it" {
   expect not is_word(each("bigly", "blackly", "abandoner", "abandonned"))
 }
+
+test "HUNG and REALLY are words" { expect is_word(each("hung", "really")) }
