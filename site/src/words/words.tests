@@ -41,3 +41,18 @@ test "a form that needs a mark isn't made without it" {
 }
 
 test "HUNG and REALLY are words" { expect is_word(each("hung", "really")) }
+
+// These say what a player will expect, so don't trim them to fit the lists.
+const everyday: Str = embed "samples/everyday.txt"
+const past_tenses: Str = embed "samples/past-tenses.txt"
+
+test "everyday words, and the game's own, are all there" {
+  expect everyday.words().list().filter(word => not is_word(word)).join(" ") == ""
+}
+
+test "every strong verb has its past tense and its participle" {
+  verbs_with_forms = past_tenses.words().list().map(entry => entry.split(':').list())
+  expect verbs_with_forms.map(forms => forms[0])
+    == strong_verbs.words().list().map(entry => stem_of(entry))
+  expect verbs_with_forms.flatten().filter(form => not is_word(form)).join(" ") == ""
+}
