@@ -1,5 +1,6 @@
 abacus abbey abbot ability abode absence abyss acacia accent account acid acme acorn acre acrobat
-action actor actress ad adage addict adept adieu admiral adobe adult advent adverb advert adze aeon
+action actor actress ad adage addict addition adept adieu
+adjective admiral adobe adult advent adverb advert adze aeon
 aerial aerie affair agate agave agency agenda agent agony aide airline airport aisle ait album
 alcove alder ale alibi alien alkali alley almond aloe alpaca alpha altar alto alum amalgam amateur
 amber amen amenity amigo amino amoeba amp ampere amphora amulet anagram analog analogy anemone angel
@@ -17,7 +18,8 @@ bastion bath bathtub baton battery bauble bazaar beacon bead beadle beagle beak 
 beast beau beauty beaver beck bedroom bedside bee beech beehive beer beet beetle beggar begonia
 being bel belfry belief bell belle bellhop benefit bent bento beret berg berm berry beryl beta bevy
 bezel bib bible bicep bicycle bidet bier bight bigot bijou bikini bile bilge billet billion bin
-binge bingo biome biped birch bird birdie biscuit bishop bison bistro bit bitter bladder blade
+binge bingo biome biped birch bird birdie biscuit
+bishop bison bistro bit bitter blackout bladder blade
 blemish blimp blob bloc bloke blonde blood blouse blue blurb boa boar bobbin bobcat bod bodice body
 bogey bogie bole bolero boll bollard bolo bonfire bongo bonnet bonus booby bookie booklet boon boor
 booth bootie booty bort bosom boson bosun bot bottom bough boulder bounty bourbon bout bowel bower
@@ -25,7 +27,7 @@ boy bra bracket bract brad brae bramble bran brandy brass brat bravo brazier bre
 breech brewery briar bride brier brig brigade brink brio brisket brogue broker bronco brooch broom
 broth brother brow brownie brunch brunt brute bucket buddy budgie buffalo buggy bulb bull bullet bun
 bunion bunker bunny bunt bur bureau burg burger burglar burial burl burlap burr burrito burro bursar
-bush bushel butane butcher butler butte buzzard bye bylaw byline bypass byte byway
+bush bushel business butane butcher butler butte buzzard bye bylaw byline bypass byte byway
 cabal cabana cabbage cabbie cabin cabinet cacao cachet cad caddie cadence cadet cadre cafe caftan
 cagoule cairn caliber caliper cam camber camel cameo camera campus canal canape canard canary candle
 candy canine canister canker cannon canola canon canopy cant canteen canto canton canvas canyon cape
@@ -41,8 +43,10 @@ city civet clan claret clarion classic clause clay cleanup cleat clef cleft cler
 cliff climate climax clime clinic cloche clod closure cloth clove clover coal cob cobalt cobra
 cobweb cockle coco cocoa coconut cocoon cod coda codger coed coffee coffer coffin cog cognac cohort
 coif coke col cola cold colic collage colleen college collie colon colonel colony colt column coma
-combo comedy comet comic comma command comment common comp compact company compass compost comrade
-concept concert conch condo condor conduit cone coney conga conger conifer consort consul context
+combo comedy comet comic comma command comment
+common comp compact company compass compost compound comrade
+concept concert conch condition condo condor conduit
+cone coney conga conger conifer consort consul context
 contour convent convoy cony cookie coot copper copra copse cor coral cordial cordon corgi corm corn
 cornea cornet cornice corona coroner coronet corpse corsair corset cosine costar costume cot cote
 coterie cottage cotton cougar council country county coup coupe couplet coupon courier cousin cove
@@ -57,9 +61,12 @@ dander dandy danger dark darling dative daughter day daylight deacon dean dear d
 debtor decade decal deceit decibel decimal decor deep default deficit degree deist deity deli dell
 delta deme demise demon den denial denier denim density dentist depot depth deputy derby dervish
 descent desk desktop despot dessert destiny detente deuce device devil devotee dew dhow diadem
-diagram dialect dialog diamond diaper diary diesel digit dike dill dime dimmer dinar dinette dinghy
-dingle dinner dinosaur dint diode diploma dirge dirk disaster disc disco disease disk distress dit
-ditto ditty diva divan divisor divot doc docent docket dodo doe doer doggy dogie dogma doily doing
+diagram dialect dialog diamond diaper diary dictionary diesel
+difference digit dike dill dime dimmer dinar dinette dinghy
+dingle dinner dinosaur dint diode diploma direction dirge
+dirk disaster disc disco disease disk distress district dit
+ditto ditty diva divan division divisor divot doc docent
+docket dodo doe doer doggy dogie dogma doily doing
 dollar dollop dolly dolmen dolor dolphin dolt domain domino donee donkey donor donut doodad door
 dorm dormer dory dosage dossier dotage dough doula dove dowel dower dowry doyen dozen drab dragon
 drake dram drama draught dreg drivel droid droplet drought drove drover druid drunk drupe dryad
@@ -73,7 +80,8 @@ empire empress emu enclave ending endive enema enemy energy engine engineer enig
 entente entity entrance entrant entree entry envoy enzyme eon epee epic episode epistle epithet
 epitome epoxy era erasure erg ermine ern erne errand error escapee esker essence estate ester
 estuary eta ether ethic ethnic etude etui euro eve evening event evil ewe ewer exam example excess
-exec expanse expense expert expo extent extra extreme eyeball eyebrow eyeful eyelash eyelet eyelid
+exec expanse expense experiment expert expo extent
+extra extreme eyeball eyebrow eyeful eyelash eyelet eyelid
 eyesore eyrie
 fable fabric facade facet facial fact faction factory faculty fad faerie failure fair fairy faith
 fakir falafel falcon fallacy family famine fanatic fanfare fang fantasy farad farce farrier fascia
@@ -84,7 +92,8 @@ filing filly fin final finale finch finial fiord fir firearm firefly first firth
 fiver fixture fjord flagon flair flan flange flannel flask flat flea fleet flier flight flint floe
 flora floret florin florist flotsam flounce flu flue fluid fluke flume flurry flux flyer foe fogey
 fogy foible folio folk folly fondue font food footage fop forearm forger forgery formula fort forte
-fortune forty forum fossa fosse fossil fount four fourth fowl foyer frailty franc frank frat fraud
+fortune forty forum fossa fosse fossil fount four
+fourth fowl foyer fraction frailty franc frank frat fraud
 freckle freedom freight frenzy fresco friar fridge friend frieze frigate fright frill fringe frock
 frog frolic frond frump fugue fun funeral funk fur furlong furnace furor fury fusion futon future
 gable gad gadget gaff gaffe gaffer gaggle gait gaiter gal gala galaxy gale galleon gallery galley
@@ -96,7 +105,8 @@ gibbon giblet gig gigolo gill gilt gimlet gimmick gin ginger giraffe girder girl
 gizzard glacier glade glamor gland glen glitch glob globe globule gloom glory glutton glyph gnat
 gnome gnu goal goalie goat goatee gob goblet goblin goby god goddess godson goer goggle going gold
 gondola goner gong goo good goodie goody goon gopher gorgon gorilla gorse gosling gospel goth
-goulash gourd gourmet gout gown grad grail grain gram grammar gramme gran granary grand grandee
+goulash gourd gourmet gout government gown grad grail
+grain gram grammar gramme gran granary grand grandee
 grandma grandpa granite granny granola granule grape graphic grass grave gravy great grebe gremlin
 grenade grid griddle grief griffin grille grimace grist gristle groat grocer grocery grog groin
 grommet grotto grouch grouper grove growth gruel grump guava guild guilder guilt guinea guise guitar
@@ -117,7 +127,8 @@ hymnal hyphen
 iamb ibex ibis iceberg icebox icecap icicle icing icon id idea ideal idiom idiot idol idyl idyll
 igloo iguana ilk ill illness imam imp impala impasse import impulse incisor income indie indigo
 industry inertia infant inferno infidel influx ingot initial injury inkling inkwell inlet inmate inn
-inning inroad insect inside insider insight insole instant instep intake integer intent interim
+inning inroad insect inside insider insight insole
+instant instep instrument intake integer intent interim
 intro invalid inverse ion iota ire iris irony island islander isle islet isomer isotope italic item
 ivory ivy
 jackal jackass jackdaw jacket jackpot jag jaguar jalopy jamb janitor jargon jasmine jasper java
@@ -156,11 +167,13 @@ midge midget midnight midriff mien might migrant mike mil mildew mile mileage mi
 millet million mimic mimosa minaret mineral mini minibus minim minimum minion minister mink minnow
 minor minster minuet minus minute minx miracle mirage mirth misdeed miser misery misfit mishap
 missal missile mission missive misstep mister mistress mite miter mitre mitt mitten mixture moa moat
-mobile mobster mocha mockery mod mode modem modern module mogul mohair molar mole moll mollusk molly
+mobile mobster mocha mockery mod mode modem modern
+module mogul mohair molar mole molecule moll mollusk molly
 mom moment momma mommy monad money monger mongrel moniker monk monkey mono monocle monolith monsoon
 monster montage month mood moor moped moppet moraine moral morale morass moray morel morgue morn
 morning moron morrow morsel mortal mortise mosaic moss mot mote motel motet moth motif motive motto
-mountain mousse movie mud muesli muffin mule mullet mum mummer mummy muon mural museum music musical
+mountain mousse movement movie mud muesli muffin mule
+mullet mum mummer mummy muon mural museum music musical
 musk musket muskrat muslin mussel must mustang mustard mutant mutiny mutt mutton myna mynah myriad
 myrtle mystery mystic myth
 naan nabob nacho nacre nadir naiad nan nana nanny nape napkin nappy nard narwhal nasal nation native
@@ -174,7 +187,8 @@ oaf oak oarlock oast oat oatcake oater oath oatmeal obelisk obi obit oblong oboe
 occasion ocean ocelot ocher ochre octagon octane octave octet octopus oddball oddity ode odor odour
 odyssey offence offense office officer ogee ogre ogress ohm okapi okra oldie oleo olio olive omega
 omelet omen omnibus one onion onset onus onyx opal opening opera operator opiate opinion opium
-opossum optic option opus oracle oral orange oration orator oratory orb orc orca orchard orchid
+opossum opposite optic option opus oracle oral orange
+oration orator oratory orb orc orca orchard orchid
 ordeal ordinal ore oregano organ organza oriel orifice origin oriole ornament orrery ort oryx osier
 osprey ostler ostrich other otter ottoman ounce outage outcast outcome outcrop outcry outfit outing
 outlaw outlay outlet outlier outlook outpost output outrage outset outside oval ovary ovation oven
@@ -182,8 +196,10 @@ over overall ovoid ovule owl owlet oxbow oxcart oxide oxtail oxygen oyster ozone
 pa package packet pact paddock paddy padlock padre paean paella pagan pageant pagoda pail painting
 pajama palace paladin palate palette paling pallet pallor palsy pampa panacea panama pancake panda
 pane pang panic pannier pansy panther pantry panty pap papa papacy papaya paprika par parable
-paradox paragon parapet parasite parasol pard pariah paring parish parity parka parlor parlour
-parsec parsley parsnip parson partita passage passion passive password past pasta pastel pastime
+paradox paragon paragraph parapet parasite parasol pard
+pariah paring parish parity parka parlor parlour
+parsec parsley parsnip parson particular partita passage
+passion passive password past pasta pastel pastime
 pastor pastry pasty pate patella path patience patient patina patio patriot patron patsy patty
 paunch pauper payday payee payload payment payoff payout payroll pea peace peach peacock peahen pean
 peanut pear pearl peasant peat pebble pec pecan pectin pedant pedlar peerage peewee peke pekoe
@@ -203,7 +219,8 @@ pommel pomp pompom pompon poncho pond pone pontiff pontoon pony pooch poodle pop
 poplin poppa poppy popup porch porgy pork porker portal portent portico poseur position posse possum
 postage posture posy potash potion pottage potter pottery potty pouch pouf poult pox prairie praline
 pram prank prat prawn precept prefab prefect prelate prelim prelude premier premise premium prep
-presage preset pressure pretext pretzel preview priest prig primary primate prince princess prion
+presage preset president pressure pretext pretzel preview
+priest prig primary primate prince princess prion
 prior priory prism prison prisoner privacy private privet privy pro problem proctor prodigy product
 prof prole prom promo prong pronoun property prophet prose protege protein proton proverb proviso
 provost prow proxy prude psalm psalter psyche psychic pub puck pudding pueblo puffin pug pullet
@@ -255,23 +272,27 @@ sorghum sorrel sortie sot souffle souk soul soup soy soya soybean spa spangle sp
 spat spate spatula spec special specter spectre speech spelt sphere sphinx spider spiel spigot
 spinach spindle spine spinet spinney spire spleen spline splotch spoke spoor spore spouse sprat
 spree sprig sprite sprocket spud spume stadium stag stair stamen stamina stance standby stanza
-starfish starlet starling startup stat static statin stator statue stature status statute stead
+starfish starlet starling startup stat statement static
+statin stator statue stature status statute stead
 steak steed steeple stein stele stench steno stent steppe stepson stereo stern sternum steroid
 steward stigma stile stilt stipend stirrup stoa stoat stogie stoic stole stoma stooge stool stope
 storage storey stork story stoup stout stove strait stranger straw streamlet street strength strife
 strobe strudel stubble stucco student studio stupa stupor sty stye stylist stylus sub subject
-subplot subset suburb subway success suede suet suffix suitcase suite suitor sulfate sulfide sulfur
+subplot subset substance suburb subway success suede
+suet suffix suitcase suite suitor sulfate sulfide sulfur
 sultan sultana sumac summary summer summit sumo sump sunbeam sunburn sundae sundial sundown sunhat
 sunlamp sunray sunrise sunroof sunset sunshine sunspot suntan super supper surety surfeit surgeon
 surgery surname surplus surtax sushi sutra swag swain swale swami sward swatch swath sweater swede
-sweet sweetie swift sword sylph symbol symptom synapse synod synonym syntax synth syringe syrup
+sweet sweetie swift sword syllable sylph symbol
+symptom synapse synod synonym syntax synth syringe syrup
 system
 tabard tabby tableau tablet tabloid taboo tabor taco tact tactic tad tadpole tael taffeta taffy
 taiga takeoff takeout tala talc tale talent taler tallow talon talus tam tamale tamarin tanager
 tandem tang tangent tankard tanker tannery tannin tansy tantrum tapa tapenade tapioca tapir tappet
 taproom taproot tare tariff tarmac tarn taro tarot tarp tarpon tarsier tart tartan tartar taser
 tassel tater tau taupe tavern taxicab tea teabag teacake teacup teak teal teapot tearoom teasel
-teaspoon teat teatime teddy tedium teen teenager teepee teff telecom telex telly tempera tempest
+teaspoon teat teatime teddy tedium teen teenager
+teepee teff telecom telex telly tempera temperature tempest
 temple tempo ten tenancy tenant tendon tendril tenet tenner tenon tenor tenpin tension tensor
 tentacle tenth tenure tepee terminal termite tern terrace terrain terrier terrine terror terry tesla
 tetra tetrad textile texture thane theater theatre theft theism theist theorem theory therapy therm

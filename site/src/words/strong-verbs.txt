@@ -8,4 +8,5 @@ repay reread rerun+ resell resend reset+ retake retell rewind rewrite rid ride* 
 see seek* sell* send* set* shake* shed shoe shoot* shrink shut sing* sink* sit* slay* sleep* slide*
 sling slit smite speak* speed* spend* spin* spit split spread* spring stand steal stick* sting*
 stink* stride strike* string swear sweep* swim* swing take* teach* tear tell* think* throw* thrust
-tread unbend unbind unmake unwind uphold upset+ waylay wear* weep win* wind* wring* write*
+tread unbend unbind understand unmake unwind uphold
+upset+ waylay wear* weep win* wind* wring* write*

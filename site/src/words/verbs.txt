@@ -47,7 +47,8 @@ deed deem deepen deface defame defeat defect defend* defer+ defile define deflat
 defray defuse defy degrade deice* deify deign delay delete delight deliver delude deluge delve
 demand demean demo demote demur+ denote dent deny depart depend depict deplete deplore deploy deport
 depose deposit deprive derail deride derive descend describe desert* deserve design* desire desist
-despair despise destroy detach detail detain detect deter+ detest detour devalue develop deviate
+despair despise destroy detach detail detain detect
+deter+ determine detest detour devalue develop deviate
 devise devote devour dial* dice dictate die diet* differ diffuse digest dilate dilute dim dimple din
 dine* ding dint dip* direct dirty disable disarm discard discern discover discuss dish dislike
 dismay dismiss disown dispel+ display dispose dispute disrupt diss distance distil+ distill disturb
@@ -64,7 +65,8 @@ enrich enrol+ enroll enslave ensnare ensue ensure entail entangle enter enthuse 
 entomb entrap+ entreat entrust entwine envy erase* erect erode err erupt escape escort espy essay
 esteem estimate etch* evade even evict evince evoke evolve exact exalt examine exceed excel+ except
 excise excite exclaim exclude excuse execute exempt exercise exert exhale exhibit exhort exhume
-exile exist exit expand expect expel+ expend expire explain explode exploit explore export expose
+exile exist exit expand expect expel+ expend
+experience expire explain explode exploit explore export expose
 express extend extol+ extort extract exude exult eye
 face factor fade faff fail faint fake* falter fan fancy fare farm* fart fashion fast fasten father
 fathom fatten fault favor favour fawn fax faze fear feast feather feature feign feint fell fence*
@@ -93,7 +95,8 @@ horse hose host hound house hover howl* huddle huff hug* hulk hull hum* humble h
 hunger hunt* hurdle* hurl* hurry hurtle hush husk hustle* hydrate hype
 ice idle* ignite ignore image imagine imbibe imbue imitate immerse impact impair impale impart
 impede impel+ impinge implore imply import impose impress imprint improve impute incense inch incise
-incite incline include increase incur+ indent index indict induce induct indulge infect infer+
+incite incline include increase incur+ indent index
+indicate indict induce induct indulge infect infer+
 infest inflame inflate inflict inform infuse ingest inhabit inhale* inhere inherit inhibit inject
 injure ink insert insist inspect inspire install instil+ insulate insult insure* intend inter+
 interest intern intone intrude intuit inure invade* invent invert invest invite invoice invoke
@@ -151,7 +154,8 @@ refund refuse refute regain regale regard register regret+ rehash reheat reheel 
 reject rejoice rejoin relapse relate relax relay release relent relieve reline relish relive reload
 relocate rely remain remand remark remedy remember remind remit+ remix remodel remove* rename render
 renege renew rent* reopen reorder repair repave repeal repeat repel+ repent repine replace replant
-replay reply report* repose repost repot+ repress reprint repute rerate reroute rescue* reseal
+replay reply report* repose repost repot+ represent
+repress reprint repute rerate reroute rescue* reseal
 research reseat reseed resemble resent reserve reside resign resist resize resole resolve resonate
 resort resound respect respond rest restart restate restore result resume retail* retain* retest
 retie retile retime retire retool retort retouch retrace retract retrain retreat retrieve retry
@@ -209,7 +213,8 @@ trellis tremble trench trend trial trick trickle trifle trig trigger trill trim*
 tromp troop* trot* troth trouble trounce truck* trudge trump trumpet trundle truss trust try tube
 tuck tuft tug tumble* tune* tunnel turf turn* tussle tut tutor twang tweak tweet tweeze twiddle twig
 twin twine twinge twinkle twirl twist* twit twitch twitter type
-umpire unbar+ unbolt uncap+ unclog+ uncoil uncork uncover uncurl undress unearth unfold unfurl
+umpire unbar+ unbolt uncap+ unclog+ uncoil uncork
+uncover uncurl underline undress unearth unfold unfurl
 unhand unhinge unhook unify unite unlace unlatch unleash unload unlock unmask unnerve unpack unpin+
 unplug+ unravel unreel unroll unseal unseat untie unveil unwrap+ unzip+ up update upend upgrade
 uplift upload uproot urge use* usher usurp utilize utter

@@ -20,6 +20,7 @@ speak:spoke:spoken speed:sped:speeded spend:spent spin:spun spit:spat split spre
 spring:sprang:sprung stand:stood steal:stole:stolen stick:stuck sting:stung stink:stank:stunk
 stride:strode:stridden strike:struck:stricken string:strung swear:swore:sworn sweep:swept
 swim:swam:swum swing:swung take:took:taken teach:taught tear:tore:torn tell:told think:thought
-throw:threw:thrown thrust tread:trod:trodden unbend:unbent unbind:unbound unmake:unmade
+throw:threw:thrown thrust tread:trod:trodden
+unbend:unbent unbind:unbound understand:understood unmake:unmade
 unwind:unwound uphold:upheld upset waylay:waylaid wear:wore:worn weep:wept win:won wind:wound:winded
 wring:wrung write:wrote:written
