@@ -15,6 +15,9 @@ pub data Forecast { draws: List<Size>, landings: List<Landing>, patience: Patien
 // Supposes that the traced cells are lifted, if they're a word, and otherwise that the player
 // waits.
 pub fn Forecast.new(night: Night, traced: [Cell]) -> Forecast {
+  claim never panics
+  claim terminates
+
   spec is_word = night.bay.can_lift(traced)
   spec outcome = played(night, if is_word { :lift(traced) } else { :wait })
 

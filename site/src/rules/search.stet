@@ -1,7 +1,7 @@
 // Finds chains among the stuck jellyfish, for typed words and for hints. It only proposes them,
 // and Bay.lift decides.
 import ./bay { Bay }
-import ./grid { Cell, lane_count }
+import ./grid { Cell, lane_count, lane_depth }
 import ./jelly { spelling }
 import ./night { haul_of }
 import ../words/words
@@ -77,6 +77,7 @@ fn letters_of(bay: Bay, chain: [Cell]) -> Text {
 
 // Every chain that spells these letters, with any that have a golden jellyfish first.
 pub fn chains_spelling(bay: Bay, letters: Str) -> List<Chain> {
+  claim never panics
   claim every chain: Chain {
     result.has(chain) == (bay.has_chain(chain) and bay.letters_in(chain) == letters.bytes)
   }
@@ -100,6 +101,10 @@ pub fn chains_spelling(bay: Bay, letters: Str) -> List<Chain> {
     }
 
     chains = extensions(bay, chains).filter(chain => letters.starts_with(letters_of(bay, chain)))
+  }
+
+  prove every chain in chains { chain.size <= lane_count * lane_depth } by {
+    grid.a_chain_fits_the_grid(chain)
   }
 
   chains.sorted_by(chain => not haul_of(bay.jellies_at(chain)).is_golden)
@@ -152,6 +157,8 @@ fn whole_words(bay: Bay, chains: [Chain]) -> List<Chain> {
 }
 
 pub fn best_word(bay: Bay) -> Chain? {
+  claim never panics
+
   // A hint can always be lifted, and there's none only when no word can be.
   claim if result is some(best) { bay.can_lift(best) }
   claim every chain: Chain {
@@ -161,5 +168,10 @@ pub fn best_word(bay: Bay) -> Chain? {
     }
   }
 
-  every_word(bay).max_by(chain => haul_of(bay.jellies_at(chain)).points)
+  chains = every_word(bay)
+  prove every chain in chains { chain.size <= lane_count * lane_depth } by {
+    grid.a_chain_fits_the_grid(chain)
+  }
+
+  chains.max_by(chain => haul_of(bay.jellies_at(chain)).points)
 }
