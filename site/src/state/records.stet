@@ -11,7 +11,12 @@ fn Records.enter(edit self, tide: Tide, score: Int) {
   claim every name, best in old @best { @best.get(name) is some(now) and now >= best }
   claim @best.get(tide.name) is some(best) and best >= score
 
-  @best[tide.name] = max(score, @best.get(tide.name) else 0)
+  // And none is made up.
+  claim every name, best in @best {
+    (old @best).get(name) == best or (name == tide.name and best == score)
+  }
+
+  @best[tide.name] = max(score, @best.get(tide.name) else score)
 }
 
 live saved = storage.slot("records", Records {})
