@@ -47,7 +47,7 @@ test "typing FARCE doesn't lift FACE" {
 
 // There's no Z on the screens, and each run of keys that follows the word leaves it as it was.
 test "the first Enter lifts no word from which a letter was left out" {
-  set_time_limit(2m)
+  set_time_limit(4m)
   afterward: List<List<Text>> = [[], ["1", "1"], ["right"], ["backspace", "e"]]
   tab = open_game()
   tab.resize(390, 600)

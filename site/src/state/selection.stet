@@ -29,7 +29,7 @@ pub live forecast = Forecast(game.night, @cells)
 // Whatever happens to the piles, the chain is never left on an empty cell.
 tested claim @jellies.size == @cells.size
 
-// A complaint is about the piles as they were, and a storm changes them with no act of the player's.
+// A complaint is about the piles as they were, and a storm changes them by itself.
 task forget_complaint {
   restart on game.night.waves_landed
 

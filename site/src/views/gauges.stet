@@ -69,7 +69,7 @@ pub view Ledger() {
   </ul>
 }
 
-// The latest word comes first. The down arrow scrolls these, so it's kept from the page's shortcuts.
+// The latest word comes first. Here the down arrow scrolls, and doesn't let a wave in.
 pub view Hauls() {
   <ol class="hauls" aria-label="Words lifted" on.keydown.down={event.stop_propagation()}>
     for number, haul in reverse game.night.hauls key number {

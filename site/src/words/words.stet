@@ -11,7 +11,8 @@ const nouns: Str = embed "nouns.txt"
 const verbs: Str = embed "verbs.txt"
 const adjectives: Str = embed "adjectives.txt"
 
-// The past tenses of these are irregular, and are among the others.
+// The past tenses of these are irregular, and are among the others. samples/past-tenses.txt lists
+// them for the tests.
 const strong_verbs: Str = embed "strong-verbs.txt"
 
 // These are taken just as they're written.
