@@ -9,21 +9,44 @@ Spell words to lift them away, and keep the town across the bay lit through 24 w
 
 It's written in Stet, whose pages are experimental. This one has only been tried in Chromium.
 
+## Questions for the owner
+
+The brief doesn't settle these. Each says what the game does today, and then what it could do.
+
+1. **Should a storm lift a traced word when its clock runs out?** It lets the wave in as a wait, so
+   the letters don't land on the word's outlines, and the town can lose more patience than the gauge
+   showed. Lifting the word would keep to the forecast, but could take FACE on its way to FACETS.
+2. **May a storm's clock be dodged?** A dialog pauses it, and a reload winds it back to 15 seconds.
+   The time that's left could be saved with the night.
+3. **Is a hand-made word list enough?** It's tested against 960 everyday words, but has few long
+   ones, and refuses some real ones, such as STEALER and TRIER. A published list would
+   refuse fewer, and would make the hints more obscure.
+4. **Should a new day open on its own swarm?** The page opens on the last night that was saved, even
+   a finished one, and the day's swarm is under "New night". It could replace a finished night.
+5. **May a night open with a screen blocked?** About one in a hundred does, and costs a patience
+   unless the first word clears it. Dealing those again would change the nights that are saved.
+6. **May a word turn a letter away from its own gaps?** Its gaps compete, and the shares change with
+   each landing. So about one word in a hundred sends a letter that was heading for one of its
+   screens to one that it didn't touch, as the outlines show. Another rule for the current could
+   bar that.
+
 ## How to play
 
 - **Drag, tap or type** a word of three letters or more through touching jellyfish. A word of *n*
   letters scores 10 × *n* × (*n* − 2), or double if any of its jellyfish is golden.
 - **Each word lets a wave in,** and so does "Let it in". The water rushes to the clearest screens,
   so the gap that you open is where the next pile grows. Outlines show which pile each letter will
-  join, and they move as you trace.
+  join, and they move as you trace. With a word traced, "Let it in" first lets that go, so that you
+  see what waiting will do.
 - **Tap a pump** to shut it for one wave, and steer a letter elsewhere. Six jellyfish block a screen.
 - **Each shut or blocked screen darkens a district,** and costs one of the town's 12 patience a wave.
   At none, the night ends in a blackout. Each letter after a word's fourth wins one back, and what's
   left at dawn scores 25 apiece.
 
 There are three hints a night, and three tides: a gentle neap, a hard spring, and a storm whose waves
-come every 15 seconds. The page opens on the day's swarm, which is the same for everyone. The night in
-progress and your best scores are kept in the browser. "How to play" lists the keys.
+come every 15 seconds. A first visit opens on the day's swarm, which is the same for everyone. The
+night in progress and your best scores are kept in the browser. "How to play" lists the keys. If a
+typed letter was refused, it takes a second Enter to lift what's left of the word.
 
 ## The rules that it keeps
 
@@ -50,14 +73,16 @@ so is that a move always ends, without a panic.
   exactly when patience or the waves run out.
 - **The score is as it says above,** and only words and the patience left at dawn add to it.
 
-These are proved of the functions that the page asks, for any call that returns:
+These are proved of the functions that the page asks. So is that the forecast and the search never
+panic, but not that the search ends.
 
 - **The forecast is what the move then does.** It gives each drifting jellyfish the pile that it
   joins, or none if it stays adrift, and gives the draws and the patience that follow. The move is
-  lifting the traced word, or waiting if there isn't one. So "Let it in" with a word traced isn't
-  what was forecast.
+  lifting the traced word, or waiting if there isn't one.
 - **The search misses nothing.** A hint is a word that can be lifted, no other scores more, and
   there's none only when no word can be lifted. Typed letters find just the chains that spell them.
+- **Entering a score never lowers a best score,** and changes one only to that score.
+- **A pump's signal is "shut" exactly when it is,** and "running" exactly when it draws water.
 
 ### Where the proofs stop
 
@@ -66,11 +91,12 @@ These are only tested:
 - **What goes in:** which words the list holds and how their forms are spelled, the deal and the
   piles that it opens with, and the grid's size.
 - **What passes the rules a move:** the pointer, the keys, the storm's clock, and saving and replaying
-  a night, in one tab or two. That a traced chain stays on stuck jellyfish is a `tested claim`.
+  a night, in one tab or two. So is that the move which a player makes is the one that was forecast.
+  That a traced chain stays on stuck jellyfish is a `tested claim`.
 - **What shows their answers:** the figures, the outlines and the drawing, including that cells which
   touch are drawn touching.
-- **The rest of the game:** when a hint is charged for, the best scores, the word that got away, and
-  how hard each tide is.
+- **The rest of the game:** when a hint is charged for, which scores are entered and their saving,
+  the word that got away, and how hard each tide is.
 
 The scenery has only been looked at, and nobody has listened to the sounds. A saved night isn't
 trusted: its types are checked as it's read, and its moves go through `Night.play` again.
@@ -84,6 +110,8 @@ trusted: its types are checked as it's read, and its moves go through `Night.pla
   and will refuse some real ones. To add one, see site/src/words/words.stet. There is no Q.
 - A save holds only the tide, the seed and the moves, and is replayed through the rules. So a change
   to the rules or the deal changes a night that's in progress.
+- A tab that has missed another's moves catches up at its next move, which is dropped. A browser has
+  no lock on its storage, so of two moves within a few milliseconds, one may still be lost.
 
 ## The code
 
