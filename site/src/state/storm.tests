@@ -1,6 +1,7 @@
 import json
-import test_tabs { BrowserTab, css, wait }
-import ../playing { open_game, piles, readout, tap, type_keys }
+import test_tabs { BrowserTab, becomes_true, css, wait }
+import ../playing { hold, open_game, piles, point_to, readout, tap, type_keys }
+import ../rules/night { Move }
 import ../rules/shift { Shift }
 
 with test_tabs
@@ -66,13 +67,24 @@ test "two tabs whose clocks run out together let in one wave, and not two" {
   expect piles(first) == piles(second)
 }
 
-// F, A and X are drifting, and there's no F or X in the piles.
-fn open_third_wave() -> BrowserTab {
+fn after_waits(waits: Size) -> Shift {
+  Shift { tide: :storm, seed: 5, moves: List.filled(waits, Move.wait) }
+}
+
+fn open_at(shift: Shift) -> BrowserTab {
   tab = open_game()
   tab.resize(390, 600)
-  tab.store(:local, "shift", json.encode(Shift { tide: :storm, seed: 5, moves: [:wait, :wait] }))
+  tab.store(:local, "shift", json.encode(shift))
   tab
 }
+
+// F, A and X are drifting, and a capital is golden.
+//
+//     lane  0      1      2      3     4     5      6     7      8
+//           Ipima  rdrse  arcsa  tuib  raPe  sassi  ercl  teehs  tbter
+fn open_third_wave() -> BrowserTab { open_at(after_waits(2)) }
+
+const tree: List<(Int, Int)> = [(7, 0), (6, 1), (7, 1), (7, 2)]
 
 test "a letter isn't said to be missing once the storm has brought it in" {
   set_time_limit(2m)
@@ -100,4 +112,78 @@ test "a storm's wave doesn't hide that a letter was left out of the word" {
   wait(16s)
   tab.press("enter")
   expect waves_left(tab) == "21 waves left" and readout(tab) == "TREE +80"
+}
+
+fn score(tab: BrowserTab) -> Text { tab.texts(css(".score p")).join("") }
+
+fn figures(tab: BrowserTab) -> List<Text> {
+  [waves_left(tab), score(tab)] + tab.texts(css(".patience strong, .ledger li"))
+}
+
+test "the town survives the clock if the gauge says that it will" {
+  set_time_limit(2m)
+  tab = open_at(after_waits(6))
+  type_keys(tab, "parcels")
+  expect tab.texts(css(".patience p")) == ["3 → 1"]
+  wait(16s)
+  expected: List<Text> = [
+    "17 waves left", "700", "1", "60 arrived", "3 drifting", "50 stuck", "7 rescued",
+  ]
+  expect figures(tab) == expected
+  tab.reload()
+  expect figures(tab) == expected
+}
+
+test "the clock lifts a traced word, with one wave, and starts again" {
+  set_time_limit(2m)
+  tab = open_third_wave()
+  tap(tab, tree)
+  expect becomes_true(16s, () => waves_left(tab) == "21 waves left")
+  expect readout(tab) == "TREE lifted for 80." and tab.texts(css(".seconds")) == ["15 s"]
+  expect [4, 6, 7].map(lane => piles(tab)[lane])
+    == ["Screen 5: R A golden P E F", "Screen 7: E C L X", "Screen 8: H S A"]
+  wait(14s)
+  expect waves_left(tab) == "21 waves left"
+}
+
+// A drag that carried on would add to the word that's typed next, or lift it, or let it go.
+test "a drag is over once the clock has lifted its word" {
+  set_time_limit(2m)
+  tab = open_third_wave()
+  hold(tab, tree)
+  wait(16s)
+  (typed, shown) = each(("", "TREE lifted for 80."), ("set", "SET +30"))
+  type_keys(tab, typed)
+  for place in [(7, 1), (8, 1), (8, 0), (6, 0), (5, 0)] { point_to(tab, place) }
+  expect readout(tab) == shown
+  tab.pointer_up()
+  expect readout(tab) == shown and tab.count(css(".complaint")) == 0
+  expect waves_left(tab) == "21 waves left"
+}
+
+test "the clock lifts a word from which a letter was left out, and forgets that letter" {
+  set_time_limit(2m)
+  tab = open_third_wave()
+  type_keys(tab, "tzree")
+  expect readout(tab) == "TREE +80"
+  wait(16s)
+  expect readout(tab) == "TREE lifted for 80."
+  type_keys(tab, "set")
+  tab.press("enter")
+  expect score(tab) == "110" and waves_left(tab) == "20 waves left"
+}
+
+test "with a chain that isn't a word, the clock waits, and the chain and its drag carry on" {
+  set_time_limit(2m)
+  tab = open_third_wave()
+  is_dragged = each(false, true)
+  if is_dragged { hold(tab, tree[..3]) } else { type_keys(tab, "tre") }
+  wait(16s)
+  expect score(tab) == "0" and waves_left(tab) == "21 waves left"
+  expect piles(tab)[3] == "Screen 4: T U I B F" and readout(tab) == "TRE"
+  if is_dragged {
+    point_to(tab, tree[3])
+    tab.pointer_up()
+    expect score(tab) == "80"
+  }
 }
