@@ -76,6 +76,20 @@ pub fn piles(tab: BrowserTab) -> List<Text> { tab.texts(css(".piles li")) }
 
 pub fn landings(tab: BrowserTab) -> List<Text> { tab.texts(css(".landings li")) }
 
+// Expects that any wave which `act` lets in does what the outlines and the gauge showed just before.
+pub fn expect_no_surprise(tab: BrowserTab, act: fn()) {
+  (clock, outlined) = (tab.texts(css(".night p")), landings(tab))
+  patience = tab.count(css(".lamps .lit, .lamps .gaining"))
+  act()
+  if tab.texts(css(".night p")) == clock { return }
+
+  expect tab.texts(css(".patience strong")) == ["{patience}"]
+  for screen, pile in piles(tab) {
+    tops = outlined.filter_map(line => line.strip_suffix(" is heading for screen {screen + 1}"))
+    expect pile.ends_with(tops.join(" "))
+  }
+}
+
 // The districts whose waterfront lamps are out, numbered like their pumps.
 pub fn dark_districts(tab: BrowserTab) -> List<Int> {
   [1, 2, 3, 4, 5, 6, 7, 8, 9].filter(pump => {

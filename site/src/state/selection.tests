@@ -1,5 +1,5 @@
-import test_tabs { BrowserTab, css }
-import ../playing { landings, open_game, piles, type_keys }
+import test_tabs { BrowserTab }
+import ../playing { expect_no_surprise, open_game, type_keys }
 
 with test_tabs
 
@@ -14,20 +14,6 @@ fn work(tab: BrowserTab, control: Control) {
   }
 }
 
-// Works the control, and expects that any wave which lands does what the page showed just before.
-fn expect_no_surprise(tab: BrowserTab, control: Control) {
-  outlined = landings(tab)
-  patience = 12 - tab.count(css(".lamps .losing"))
-  work(tab, control)
-  if tab.is_visible("24 waves left") { return }
-
-  expect tab.texts(css(".patience strong")) == ["{patience}"]
-  for screen, pile in piles(tab) {
-    tops = outlined.filter_map(line => line.strip_suffix(" is heading for screen {screen + 1}"))
-    expect pile.ends_with(tops.join(" "))
-  }
-}
-
 // The chains are nothing, no word, a word, and a word that wins back what a shut pump costs.
 test "a wave that the player lets in does just what was forecast" {
   set_time_limit(2m)
@@ -38,8 +24,8 @@ test "a wave that the player lets in does just what was forecast" {
       tab.store(:local, "shift", none)
       tab.press("escape")
       type_keys(tab, keys)
-      expect_no_surprise(tab, control)
-      if tab.is_visible("24 waves left") { expect_no_surprise(tab, control) }
+      expect_no_surprise(tab, () => work(tab, control))
+      if tab.is_visible("24 waves left") { expect_no_surprise(tab, () => work(tab, control)) }
       should_land = control is :wait_button | :down_key or keys is "face" | "9oasis"
       expect tab.is_visible(if should_land { "23 waves left" } else { "24 waves left" })
     }

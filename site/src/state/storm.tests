@@ -1,6 +1,6 @@
 import json
 import test_tabs { BrowserTab, becomes_true, css, wait }
-import ../playing { hold, open_game, piles, point_to, readout, tap, type_keys }
+import ../playing { expect_no_surprise, hold, open_game, piles, point_to, readout, tap, type_keys }
 import ../rules/night { Move }
 import ../rules/shift { Shift }
 
@@ -186,4 +186,47 @@ test "with a chain that isn't a word, the clock waits, and the chain and its dra
     tab.pointer_up()
     expect score(tab) == "80"
   }
+}
+
+type Tracing = nothing | no_word | keys | keys_with_slip | other_chain | hint | taps | held_drag
+
+fn trace_by(tab: BrowserTab, tracing: Tracing) {
+  match tracing {
+    :nothing => {}
+    :no_word => type_keys(tab, "tre")
+    :keys => type_keys(tab, "parcels")
+    :keys_with_slip => type_keys(tab, "parzcels")
+    :other_chain => {
+      type_keys(tab, "tree")
+      tab.press("right")
+    }
+    :hint => tab.press("?")
+    :taps => tap(tab, tree)
+    :held_drag => hold(tab, tree)
+  }
+}
+
+// After six waits every screen is blocked, so a wait ends the night. After two, a pump is shut.
+test "a wave that the clock lets in does just what was forecast" {
+  set_time_limit(4m)
+  shift = each(after_waits(6), Shift { ..after_waits(2), moves: [:wait, :wait, :switch_pump(3)] })
+  tracing = each(Tracing.all)
+  tab = open_at(shift)
+  trace_by(tab, tracing)
+  expect tab.is_enabled("Lift") == (tracing is not :nothing | :no_word)
+  expect_no_surprise(tab, () => wait(16s))
+  expect waves_left(tab) == "{23 - shift.replay().waves_landed} waves left"
+}
+
+// The tab missed a pump being shut, so what it showed was never a forecast of the saved night.
+test "a tab that catches up as its clock runs out has time to see the new forecast" {
+  set_time_limit(2m)
+  tab = open_third_wave()
+  trace_by(tab, each(Tracing.nothing, Tracing.keys))
+  unseen = json.encode(Shift { ..after_waits(2), moves: [:wait, :wait, :switch_pump(3)] })
+  tab.store(:local, "shift", unseen, is_heard: false)
+  wait(29s)
+  expect tab.stored(:local, "shift") == unseen
+  expect_no_surprise(tab, () => wait(3s))
+  expect waves_left(tab) == "21 waves left"
 }
