@@ -13,19 +13,16 @@ It's written in Stet, whose pages are experimental. This one has only been tried
 
 The brief doesn't settle these. Each says what the game does today, and then what it could do.
 
-1. **Should a storm lift a traced word when its clock runs out?** It lets the wave in as a wait, so
-   the letters don't land on the word's outlines, and the town can lose more patience than the gauge
-   showed. Lifting the word would keep to the forecast, but could take FACE on its way to FACETS.
-2. **May a storm's clock be dodged?** A dialog pauses it, and a reload winds it back to 15 seconds.
+1. **May a storm's clock be dodged?** A dialog pauses it, and a reload winds it back to 15 seconds.
    The time that's left could be saved with the night.
-3. **Is a hand-made word list enough?** It's tested against 960 everyday words, but has few long
+2. **Is a hand-made word list enough?** It's tested against 960 everyday words, but has few long
    ones, and refuses some real ones, such as STEALER and TRIER. A published list would
    refuse fewer, and would make the hints more obscure.
-4. **Should a new day open on its own swarm?** The page opens on the last night that was saved, even
+3. **Should a new day open on its own swarm?** The page opens on the last night that was saved, even
    a finished one, and the day's swarm is under "New night". It could replace a finished night.
-5. **May a night open with a screen blocked?** About one in a hundred does, and costs a patience
+4. **May a night open with a screen blocked?** About one in a hundred does, and costs a patience
    unless the first word clears it. Dealing those again would change the nights that are saved.
-6. **May a word turn a letter away from its own gaps?** Its gaps compete, and the shares change with
+5. **May a word turn a letter away from its own gaps?** Its gaps compete, and the shares change with
    each landing. So about one word in a hundred sends a letter that was heading for one of its
    screens to one that it didn't touch, as the outlines show. Another rule for the current could
    bar that.
@@ -42,6 +39,9 @@ The brief doesn't settle these. Each says what the game does today, and then wha
 - **Each shut or blocked screen darkens a district,** and costs one of the town's 12 patience a wave.
   At none, the night ends in a blackout. Each letter after a word's fourth wins one back, and what's
   left at dawn scores 25 apiece.
+- **A storm lifts a traced word** when its clock runs out, however it was traced, and even if a typed
+  letter was refused. A drag that's still held is then over. With no word traced, the wave comes in
+  as a wait, and the chain and its drag carry on.
 
 There are three hints a night, and three tides: a gentle neap, a hard spring, and a storm whose waves
 come every 15 seconds. A first visit opens on the day's swarm, which is the same for everyone. The
@@ -91,8 +91,9 @@ These are only tested:
 - **What goes in:** which words the list holds and how their forms are spelled, the deal and the
   piles that it opens with, and the grid's size.
 - **What passes the rules a move:** the pointer, the keys, the storm's clock, and saving and replaying
-  a night, in one tab or two. So is that the move which a player makes is the one that was forecast.
-  That a traced chain stays on stuck jellyfish is a `tested claim`.
+  a night, in one tab or two. So is that every wave, whether the player or the clock lets it in,
+  does what the outlines and the gauge showed in that tab just before. That a traced chain stays on
+  stuck jellyfish is a `tested claim`.
 - **What shows their answers:** the figures, the outlines and the drawing, including that cells which
   touch are drawn touching.
 - **The rest of the game:** when a hint is charged for, which scores are entered and their saving,
@@ -110,8 +111,11 @@ trusted: its types are checked as it's read, and its moves go through `Night.pla
   and will refuse some real ones. To add one, see site/src/words/words.stet. There is no Q.
 - A save holds only the tide, the seed and the moves, and is replayed through the rules. So a change
   to the rules or the deal changes a night that's in progress.
-- A tab that has missed another's moves catches up at its next move, which is dropped. A browser has
-  no lock on its storage, so of two moves within a few milliseconds, one may still be lost.
+- A tab that has missed another's moves catches up at its next move, which is dropped. If that move
+  was the storm's, the clock starts again. A browser has no lock on its storage, so of two moves
+  within a few milliseconds, one may still be lost.
+- Each tab that's on show runs its own clock, and knows only its own chain. So in a storm, the first
+  to run out makes the move, and the other lets its chain go.
 
 ## The code
 

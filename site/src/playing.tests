@@ -76,7 +76,7 @@ pub fn piles(tab: BrowserTab) -> List<Text> { tab.texts(css(".piles li")) }
 
 pub fn landings(tab: BrowserTab) -> List<Text> { tab.texts(css(".landings li")) }
 
-// Expects that any wave which `act` lets in does what the outlines and the gauge showed just before.
+// Expects that any wave which `act` lets in does just what the outlines and the gauge showed.
 pub fn expect_no_surprise(tab: BrowserTab, act: fn()) {
   (clock, outlined) = (tab.texts(css(".night p")), landings(tab))
   patience = tab.count(css(".lamps .lit, .lamps .gaining"))

@@ -70,6 +70,9 @@ pub fn cancel(pointer: Int) {
   selection.clear()
 }
 
+// A pointer that's still down does nothing more until it's pressed again.
+pub fn forget() { @gesture = none }
+
 fn gesture_of(pointer: Int) -> Gesture? {
   held = try @gesture
   if held.pointer == pointer { held } else { none }

@@ -1,5 +1,7 @@
 // In a storm, a wave comes by itself if the player takes too long.
 import ./game
+import ./gesture
+import ./selection
 import ./sheets
 
 // How long the wave that's in the bay has been waiting.
@@ -37,8 +39,20 @@ task count_down {
     now = await Window.next_frame()
     @waited_ms += min(now - last_frame, 600.0)
     last_frame = now
+    if @countdown?.seconds == 0 { run_out() }
+  }
+}
 
+// Makes the move that the outlines and the patience gauge are showing.
+fn run_out() {
+  // A tab that was behind only catches up, and the player then needs time to see what has changed.
+  @waited_ms = 0.0
+
+  if selection.haul is none {
     // A wave only adds to the tops of the piles, so a chain that's being traced can stay.
-    if @countdown?.seconds == 0 { _ = game.play(:wait) }
+    _ = game.play(:wait)
+  } else {
+    gesture.forget()
+    selection.lift()
   }
 }

@@ -108,8 +108,9 @@ test "nothing that was said about one wave is left up after the next" {
 test "a storm's wave doesn't hide that a letter was left out of the word" {
   set_time_limit(2m)
   tab = open_third_wave()
-  type_keys(tab, "tzree")
+  type_keys(tab, "tzre")
   wait(16s)
+  tab.press("e")
   tab.press("enter")
   expect waves_left(tab) == "21 waves left" and readout(tab) == "TREE +80"
 }
@@ -141,7 +142,7 @@ test "the clock lifts a traced word, with one wave, and starts again" {
   expect becomes_true(16s, () => waves_left(tab) == "21 waves left")
   expect readout(tab) == "TREE lifted for 80." and tab.texts(css(".seconds")) == ["15 s"]
   expect [4, 6, 7].map(lane => piles(tab)[lane])
-    == ["Screen 5: R A golden P E F", "Screen 7: E C L X", "Screen 8: H S A"]
+    == ["Screen 5: R A golden P E F", "Screen 7: E C L golden X", "Screen 8: H S A"]
   wait(14s)
   expect waves_left(tab) == "21 waves left"
 }
@@ -152,9 +153,9 @@ test "a drag is over once the clock has lifted its word" {
   tab = open_third_wave()
   hold(tab, tree)
   wait(16s)
-  (typed, shown) = each(("", "TREE lifted for 80."), ("set", "SET +30"))
+  (typed, shown) = each(("", "TREE lifted for 80."), ("arc", "ARC +30"))
   type_keys(tab, typed)
-  for place in [(7, 1), (8, 1), (8, 0), (6, 0), (5, 0)] { point_to(tab, place) }
+  for place in [(7, 1), (8, 1), (6, 2), (3, 3), (2, 3)] { point_to(tab, place) }
   expect readout(tab) == shown
   tab.pointer_up()
   expect readout(tab) == shown and tab.count(css(".complaint")) == 0
@@ -168,7 +169,7 @@ test "the clock lifts a word from which a letter was left out, and forgets that 
   expect readout(tab) == "TREE +80"
   wait(16s)
   expect readout(tab) == "TREE lifted for 80."
-  type_keys(tab, "set")
+  type_keys(tab, "arc")
   tab.press("enter")
   expect score(tab) == "110" and waves_left(tab) == "20 waves left"
 }

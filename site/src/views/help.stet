@@ -27,6 +27,9 @@ pub view Help() {
         "Each idle pump darkens a district, and costs one patience a wave. Lose all {full_patience} and it's a blackout. "
         "Each letter after a word's fourth wins one back. What's left at dawn scores {points_for_patience} apiece."
       </Point>
+      <Point title="A storm won't wait." icon={icons.cloud_lightning}>
+        "When its clock runs out, it lifts the word that you've traced. With no word, the wave just comes in."
+      </Point>
     </ul>
     <details>
       <summary>"With a keyboard"</summary>

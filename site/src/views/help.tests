@@ -11,3 +11,12 @@ test "the help lists the keys, and Escape closes it" {
   tab.press("escape")
   expect not tab.is_visible(role(:dialog))
 }
+
+test "the help says that a storm lifts a traced word" {
+  tab = open_game()
+  tab.click("How to play")
+  expect tab.has_text(
+    role(:dialog),
+    "When its clock runs out, it lifts the word that you've traced.",
+  )
+}
