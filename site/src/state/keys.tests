@@ -79,6 +79,62 @@ test "a refused letter is forgotten once the word is begun again" {
   expect tab.count(css(".hauls li")) == 1
 }
 
+fn press_all(tab: BrowserTab, keys: Str) {
+  for key in keys.words() { tab.press(key) }
+}
+
+// Presses Enter until FACE is lifted, and returns how often that was.
+fn enters_to_lift_face(tab: BrowserTab) -> Int {
+  var enters = 0
+  while readout(tab) == "FACE +80" and enters < 3 {
+    tab.press("enter")
+    enters += 1
+  }
+
+  expect readout(tab) == "FACE lifted for 80."
+  enters
+}
+
+test "Backspace after FACED takes back the refused D, and leaves FACE" {
+  tab = open_game()
+  type_keys(tab, "faced")
+  expect tab.count(css(".complaint")) == 1
+  tab.press("backspace")
+  expect readout(tab) == "FACE +80" and tab.count(css(".complaint")) == 0
+  expect enters_to_lift_face(tab) == 1
+}
+
+test "Backspace goes back through the letters in the order they were typed" {
+  tab = open_game()
+  type_keys(tab, "fazce")
+  for left in ["FAC", "FA", "FA"] {
+    tab.press("backspace")
+    expect readout(tab) == left
+  }
+
+  type_keys(tab, "ce")
+  expect enters_to_lift_face(tab) == 1
+}
+
+test "it takes a second Enter just while a refused letter remains" {
+  set_time_limit(2m)
+  (keys, enters) = each(
+    ("f a z z backspace backspace c e", 1),
+    ("f a z z backspace c e", 2),
+    ("f a z c e backspace e", 2),
+    ("z backspace f a c e", 1),
+    ("z f backspace f a c e", 2),
+    ("f a c e d enter backspace", 1),
+    ("f a c e d enter z", 2),
+    ("f a c e d enter z backspace", 1),
+  )
+
+  tab = open_game()
+  tab.resize(390, 600)
+  press_all(tab, keys)
+  expect enters_to_lift_face(tab) == enters
+}
+
 // OASIS can begin at either O of the second pile.
 test "the right arrow moves a word to its other chain" {
   tab = open_game()
