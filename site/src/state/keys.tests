@@ -135,6 +135,55 @@ test "it takes a second Enter just while a refused letter remains" {
   expect enters_to_lift_face(tab) == enters
 }
 
+type Stroke = next_letter | slip | backspace | enter | other_chain | pump
+type Strokes = List<Stroke> where it.size <= 12
+type Progress = Int where 0 <= it <= 4
+
+// The model is a line of text, as in any editor. A slip is a "z" in it, which turns to a "!" once
+// Enter has pointed it out.
+fn good_letters(line: Str) -> Text { line.replace("z", "").replace("!", "") }
+
+test "typing FACE with any slips and corrections is like editing a line of text" (
+  begun: Progress,
+  strokes: Strokes,
+) {
+  set_time_limit(4m)
+  tab = open_game()
+  tab.resize(390, 600)
+  var line: Text = "face"[..begun]
+  type_keys(tab, line)
+  for stroke in strokes {
+    rest = "face"[good_letters(line).size..]
+    match stroke {
+      :next_letter if not rest.is_empty() => {
+        tab.press(rest[..1])
+        line.add(rest[..1])
+      }
+      :next_letter | :slip => {
+        tab.press("z")
+        line.add("z")
+      }
+      :backspace => {
+        tab.press("backspace")
+        line.truncate(max(line.size - 1, 0))
+        expect tab.count(css(".complaint")) == 0
+      }
+      // Any other Enter would end the word.
+      :enter => if rest.is_empty() and line.has('z') {
+        tab.press("enter")
+        line = line.replace("z", "!")
+      }
+      :other_chain => tab.press("right")
+      :pump => type_keys(tab, "11")
+    }
+
+    expect tab.texts(css(".word strong")).join("") == good_letters(line).upper_ascii()
+  }
+
+  type_keys(tab, "face"[good_letters(line).size..])
+  expect enters_to_lift_face(tab) == if line.has('z') { 2 } else { 1 }
+}
+
 // OASIS can begin at either O of the second pile.
 test "the right arrow moves a word to its other chain" {
   tab = open_game()
