@@ -45,8 +45,11 @@ The brief doesn't settle these. Each says what the game does today, and then wha
 
 There are three hints a night, and three tides: a gentle neap, a hard spring, and a storm whose waves
 come every 15 seconds. A first visit opens on the day's swarm, which is the same for everyone. The
-night in progress and your best scores are kept in the browser. "How to play" lists the keys. If a
-typed letter was refused, it takes a second Enter to lift what's left of the word.
+night in progress and your best scores are kept in the browser. "How to play" lists the keys.
+
+Backspace takes back the last letter from A to Z that was typed, whether it was accepted or refused.
+While a refused one remains, the first Enter only says so, and the second lifts what's left of the
+word. Escape, a hint and a press on a jellyfish forget the refused letters.
 
 ## The rules that it keeps
 
@@ -81,6 +84,9 @@ panic, but not that the search ends.
   lifting the traced word, or waiting if there isn't one.
 - **The search misses nothing.** A hint is a word that can be lifted, no other scores more, and
   there's none only when no word can be lifted. Typed letters find just the chains that spell them.
+- **Taking back a letter undoes typing it.** A typed letter is added exactly when some chain spells
+  the longer word, and is otherwise remembered as refused. Taking it back leaves the same letters
+  traced as before, and the same refused ones.
 - **Entering a score never lowers a best score,** and changes one only to that score.
 - **A pump's signal is "shut" exactly when it is,** and "running" exactly when it draws water.
 
@@ -94,6 +100,7 @@ These are only tested:
   a night, in one tab or two. So is that every wave, whether the player or the clock lets it in,
   does what the outlines and the gauge showed in that tab just before. That a traced chain stays on
   stuck jellyfish is a `tested claim`.
+- **Enter and Backspace:** how many Enters lift a word, and going back past more than one letter.
 - **What shows their answers:** the figures, the outlines and the drawing, including that cells which
   touch are drawn touching.
 - **The rest of the game:** when a hint is charged for, which scores are entered and their saving,
@@ -116,6 +123,8 @@ trusted: its types are checked as it's read, and its moves go through `Night.pla
   within a few milliseconds, one may still be lost.
 - Each tab that's on show runs its own clock, and knows only its own chain. So in a storm, the first
   to run out makes the move, and the other lets its chain go.
+- Enter points out each refused letter once. Backspace can still take that letter back, but editing
+  the word afterward costs no further Enter unless another letter is refused.
 
 ## The code
 

@@ -1,8 +1,16 @@
-// How a chain grows and shrinks under a finger. Whatever the finger does, it stays a chain.
+// How a chain grows and shrinks under a finger or the keys. Whatever they do, it stays a chain.
+import ./bay { Bay }
 import ./grid { Cell, has_no_repeats, is_unbroken }
+import ./jelly { Letter, spelling }
+import ./search { Chain }
 
-pub type Trace { pub readonly cells: List<Cell> }
+// A typed letter that was refused, and how many of the chain's letters come before it.
+data Slip { place: Size, is_pointed_out: Bool = false }
+
+// The slips are in the order in which they were typed.
+pub type Trace { pub readonly cells: List<Cell>, slips: List<Slip> = [] }
   claim is_unbroken(@cells) and has_no_repeats(@cells)
+  claim every slip in @slips { slip.place <= @cells.size }
 
 pub fn Trace.new() -> Trace { Trace { cells: [] } }
 
@@ -13,8 +21,9 @@ pub fn Trace.of(cells: [Cell]) -> Trace? {
 // Pressing a jellyfish goes back to it if it's in the chain, adds it if it's within reach, and
 // otherwise begins a new chain there.
 pub fn Trace.press(edit self, cell: Cell) {
-  claim @cells.last() == cell
+  claim @cells.last() == cell and @slips.is_empty()
 
+  @slips = []
   if @cells.find(cell) is some(place) {
     @cells.truncate(place + 1)
   } else if @reaches(cell) {
@@ -34,6 +43,65 @@ pub fn Trace.slide_to(edit self, cell: Cell) {
   }
 }
 
-pub fn Trace.drop_last(edit self) { _ = @cells.pop() }
+// A slip that came after the last link then comes after the one before it.
+pub fn Trace.drop_last(edit self) {
+  _ = @cells.pop()
+  for edit slip in @slips { slip.place = min(slip.place, @cells.size) }
+}
 
 fn Trace.reaches(self, cell: Cell) -> Bool { @cells.last() is some(last) and last.touches(cell) }
+
+// The chain grows from where it is if it can, and otherwise moves to wherever the letters fit.
+pub fn Trace.type_letter(edit self, bay: Bay, letter: Letter) {
+  require @cells.all(cell => bay.has_jelly(cell))
+
+  // The letter is added if any chain spells the longer word. Otherwise it's a slip.
+  spec longer = bay.letters_in(old @cells) + [letter]
+  claim if any chain: Chain { bay.has_chain(chain) and bay.letters_in(chain) == longer } {
+    bay.letters_in(@cells) == longer and @slips == old @slips
+  } else {
+    @cells == old @cells and @slips == old @slips + [Slip { place: @cells.size }]
+  }
+
+  var wanted = spelling(bay.jellies_at(@cells))
+  wanted.push(letter)
+  chains = search.chains_spelling(bay, wanted)
+  if chains.get(chains.find_where(chain => chain.starts_with(@cells)) else 0) is some(chain) {
+    @cells = chain
+  } else {
+    @slips.push(Slip { place: @cells.size })
+  }
+}
+
+pub fn Trace.move_to_other_chain(edit self, bay: Bay) {
+  require @cells.all(cell => bay.has_jelly(cell))
+  claim bay.letters_in(@cells) == bay.letters_in(old @cells) and @slips == old @slips
+
+  chains = search.chains_spelling(bay, spelling(bay.jellies_at(@cells)))
+  if chains.find(@cells) is some(place) { @cells = chains[(place + 1) % chains.size] }
+}
+
+// Takes back the last letter, whether it was accepted or refused.
+pub fn Trace.take_back(edit self) {
+  claim if (old @slips).is_empty() { @cells == (old @cells)[..max(old @cells.size - 1, 0)] }
+
+  if @slips.last()?.place == @cells.size { _ = @slips.pop() } else { @drop_last() }
+}
+
+pub fn Trace.has_unseen_slip(self) -> Bool { @slips.any(slip => not slip.is_pointed_out) }
+
+pub fn Trace.point_out_slips(edit self) {
+  claim not @has_unseen_slip() and @cells == old @cells and @slips.size == old @slips.size
+
+  for edit slip in @slips { slip.is_pointed_out = true }
+}
+
+// Typing any letter and taking it back leaves the same letters traced, and the same slips. Nothing
+// calls this, and it's only here to be proved.
+pub fn Trace.type_and_take_back(edit self, bay: Bay, letter: Letter) {
+  require @cells.all(cell => bay.has_jelly(cell))
+  claim bay.letters_in(@cells) == bay.letters_in(old @cells) and @slips == old @slips
+
+  @type_letter(bay, letter)
+  @take_back()
+}

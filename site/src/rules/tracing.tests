@@ -1,4 +1,4 @@
-import ./sample_bays { cells }
+import ./sample_bays { bay_with, cells }
 
 fn along_the_screens() -> Trace {
   Trace.of(cells([(0, 0), (1, 0), (2, 0), (3, 0)])) else panic("that's a chain")
@@ -20,4 +20,16 @@ test "a slide goes back one step, and ignores older links and far cells" {
   expect trace == along_the_screens()
   trace.slide_to(Cell { lane: 2, row: 0 })
   expect trace.cells == cells([(0, 0), (1, 0), (2, 0)])
+}
+
+test "a slip outlasts a slide back past it, and is taken back in its turn" {
+  bay = bay_with(["t", "r", "e", "e"])
+  var trace = along_the_screens()
+  trace.type_letter(bay, 'z')
+  trace.slide_to(Cell { lane: 2, row: 0 })
+  trace.type_letter(bay, 'e')
+  trace.take_back()
+  expect trace.cells.size == 3 and trace.has_unseen_slip()
+  trace.take_back()
+  expect trace.cells.size == 3 and not trace.has_unseen_slip()
 }

@@ -1,4 +1,5 @@
 import json
+import random
 import test_tabs { BrowserTab, becomes_true, css, wait }
 import ../playing { face, open_game, painted, readout, tap, type_keys }
 import ../rules/search
@@ -66,11 +67,11 @@ test "a refused letter is forgotten once the word is begun again" {
   set_time_limit(2m)
   tab = open_game()
   type_keys(tab, "fz")
-  match each("escape", "backspace", "?", "tap") {
+  match each("escape", "backspace backspace", "?", "tap") {
     "tap" => tap(tab, face)
     "?" => tab.press("?")
-    key => {
-      tab.press(key)
+    keys => {
+      press_all(tab, keys)
       type_keys(tab, "face")
     }
   }
@@ -136,21 +137,13 @@ test "it takes a second Enter just while a refused letter remains" {
 }
 
 type Stroke = next_letter | slip | backspace | enter | other_chain | pump
-type Strokes = List<Stroke> where it.size <= 12
-type Progress = Int where 0 <= it <= 4
 
 // The model is a line of text, as in any editor. A slip is a "z" in it, which turns to a "!" once
 // Enter has pointed it out.
 fn good_letters(line: Str) -> Text { line.replace("z", "").replace("!", "") }
 
-test "typing FACE with any slips and corrections is like editing a line of text" (
-  begun: Progress,
-  strokes: Strokes,
-) {
-  set_time_limit(4m)
-  tab = open_game()
-  tab.resize(390, 600)
-  var line: Text = "face"[..begun]
+fn expect_to_edit_like_text(tab: BrowserTab, begun: Str, strokes: [Stroke]) {
+  var line: Text = begun
   type_keys(tab, line)
   for stroke in strokes {
     rest = "face"[good_letters(line).size..]
@@ -177,11 +170,27 @@ test "typing FACE with any slips and corrections is like editing a line of text"
       :pump => type_keys(tab, "11")
     }
 
-    expect tab.texts(css(".word strong")).join("") == good_letters(line).upper_ascii()
+    traced = tab.texts(css(".word strong")).join("").lower_ascii()
+    expect (begun, strokes, traced) == (begun, strokes, good_letters(line))
   }
 
   type_keys(tab, "face"[good_letters(line).size..])
-  expect enters_to_lift_face(tab) == if line.has('z') { 2 } else { 1 }
+  enters = if line.has('z') { 2 } else { 1 }
+  expect (begun, strokes, enters_to_lift_face(tab)) == (begun, strokes, enters)
+}
+
+// The runs are drawn here, so that they can share a tab.
+test "typing FACE with any slips and corrections is like editing a line of text" {
+  set_time_limit(6m)
+  tab = open_game()
+  tab.resize(390, 600)
+  var rng = random.new(1)
+  for _ in 0..30 {
+    var strokes = List<Stroke>()
+    for _ in 0..rng.below(13) { strokes.push(Stroke.all[rng.below(Stroke.all.size)]) }
+    expect_to_edit_like_text(tab, "face"[..rng.below(5)], strokes)
+    tab.store(:local, "shift", none)
+  }
 }
 
 // OASIS can begin at either O of the second pile.

@@ -1,7 +1,7 @@
 // The chain that the player is tracing, and what has just been said about it.
 import ../rules/forecast { Forecast }
 import ../rules/grid { Cell, Lane }
-import ../rules/jelly { spelling }
+import ../rules/jelly { Letter, spelling }
 import ../rules/night { haul_of }
 import ../rules/search
 import ../rules/tracing { Trace }
@@ -12,9 +12,6 @@ var trace = Trace()
 
 // Why the last thing that the player tried didn't work.
 pub var complaint: Text? = none
-
-// Whether a typed letter has been refused since this word was begun.
-var is_letter_left_out = false
 
 // A storm can end the night in the middle of a word.
 pub live cells: List<Cell> = if game.is_over { [] } else { @trace.cells }
@@ -39,13 +36,9 @@ task forget_complaint {
 pub fn clear() {
   @trace = Trace()
   @complaint = none
-  @is_letter_left_out = false
 }
 
-pub fn press(cell: Cell) {
-  @is_letter_left_out = false
-  change_trace((edit it) => it.press(cell))
-}
+pub fn press(cell: Cell) { change_trace((edit it) => it.press(cell)) }
 
 pub fn press_open_water() {
   if @cells.is_empty() {
@@ -57,18 +50,16 @@ pub fn press_open_water() {
 
 pub fn slide_to(cell: Cell) { change_trace((edit it) => it.slide_to(cell)) }
 
-pub fn drop_last() {
-  change_trace((edit it) => it.drop_last())
-  if @cells.is_empty() { clear() }
-}
+pub fn drop_last() { change_trace((edit it) => it.drop_last()) }
+
+pub fn take_back() { change_trace((edit it) => it.take_back()) }
 
 fn change_trace(change: fn(edit Trace)) {
   var changed = copy @trace
   change(edit changed)
   @complaint = none
-  if changed == @trace { return }
+  if changed.cells != @trace.cells { sound.link(changed.cells.size) }
   @trace = changed
-  sound.link(@cells.size)
 }
 
 fn complain(reason: Str) {
@@ -76,27 +67,20 @@ fn complain(reason: Str) {
   sound.refused()
 }
 
-// The chain grows from where it is if it can, and otherwise moves to wherever the letters fit.
-pub fn type_letter(letter: Str) {
-  wanted = @letters + letter
-  chains = search.chains_spelling(game.night.bay, wanted)
-  so_far = copy @cells
-  if chains.get(chains.find_where(chain => chain.starts_with(so_far)) else 0) is some(chain) {
-    choose(chain)
-    return
-  }
+pub fn type_letter(letter: Letter) {
+  (so_far, wanted) = (copy @cells, "{@letters}{Char(letter)}".upper_ascii())
+  change_trace((edit it) => it.type_letter(game.night.bay, letter))
+  if @cells != so_far { return }
 
-  @is_letter_left_out = true
   if so_far.is_empty() {
-    complain("There's no {wanted.upper_ascii()} on the screens.")
+    complain("There's no {wanted} on the screens.")
   } else {
-    complain("No chain spells {wanted.upper_ascii()}.")
+    complain("No chain spells {wanted}.")
   }
 }
 
 pub fn move_to_other_chain() {
-  chains = search.chains_spelling(game.night.bay, @letters)
-  if chains.find(@cells) is some(place) { choose(chains[(place + 1) % chains.size]) }
+  change_trace((edit it) => it.move_to_other_chain(game.night.bay))
 }
 
 pub fn show_hint() {
@@ -129,13 +113,13 @@ pub fn lift() {
 // Someone who types quickly may not have seen that a letter was refused. So the first Enter after
 // that only tells them, and doesn't lift another word than they meant.
 pub fn lift_typed() {
-  if @is_letter_left_out and @haul is not none {
+  if @trace.has_unseen_slip() and @haul is not none {
     complain("A letter was left out. Enter again lifts this.")
   } else {
     lift()
   }
 
-  @is_letter_left_out = false
+  @trace.point_out_slips()
 }
 
 pub fn switch_pump(lane: Lane) {
