@@ -240,8 +240,9 @@ retread retrial retro reunion revenue reverie revival revue rhea rheum rhino rhi
 rhythm ria rial riband ribbon rice ricer ricotta rift rigor rigour rill rime rind ringlet rink riot
 riposte riptide risotto rissole rite ritual rivalry river riviera rivulet roach road roadie roadway
 roan robbery robin robot roc rockery rod rodent rodeo roe roebuck rogue role rondo roo rood rooftop
-rookery rookie rootlet rosary rose rosebud rosette rosin roster rostrum rota rotary rote roti rotor
-rotter rotunda rouble routine rowan rowboat rowel royal royalty rubber rubble rube ruble rubric ruby
+rookery rookie rootlet rosary rose rosebud rosette rosin roster rostrum rota rotary rotation rote roti
+rotor rotter rotunda rouble routine rowan rowboat rowel royal royalty rubber rubble rube ruble
+rubric ruby
 ruckus rudder ruff ruffian rug rugby ruling rum rumba rummy rumour rump rumpus runaway rundown rune
 rung runnel runoff runt runway rupee ruse rusk russet rustic rye
 saber sable sabot sabre sac sachem sachet sadist safari safe safety saffron saga sage sago saguaro

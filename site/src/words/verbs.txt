@@ -210,7 +210,7 @@ tolerate toll tone* tongue tool toot tootle top* tope topple torch torment toss 
 totter touch toughen tour tousle tout tow towel tower toy trace* track* trade* trail* train* traipse
 tramp trample transfer+ transit translate trap* trash travel trawl* treasure treat treble tree trek
 trellis tremble trench trend trial trick trickle trifle trig trigger trill trim* trip triple troll
-tromp troop* trot* troth trouble trounce truck* trudge trump trumpet trundle truss trust try tube
+tromp troop* trot* troth trouble trounce truck* trudge trump trumpet trundle truss trust try* tube
 tuck tuft tug tumble* tune* tunnel turf turn* tussle tut tutor twang tweak tweet tweeze twiddle twig
 twin twine twinge twinkle twirl twist* twit twitch twitter type
 umpire unbar+ unbolt uncap+ unclog+ uncoil uncork

@@ -42,6 +42,10 @@ test "a form that needs a mark isn't made without it" {
 
 test "HUNG and REALLY are words" { expect is_word(each("hung", "really")) }
 
+test "STEALER, TRIER and ROTATION are words, and so are their plurals" {
+  expect is_word(each("stealer", "stealers", "trier", "triers", "rotation", "rotations"))
+}
+
 // These say what a player will expect, so don't trim them to fit the lists.
 const everyday: Str = embed "samples/everyday.txt"
 const past_tenses: Str = embed "samples/past-tenses.txt"
