@@ -9,24 +9,6 @@ Spell words to lift them away, and keep the town across the bay lit through 24 w
 
 It's written in Stet, whose pages are experimental. This one has only been tried in Chromium.
 
-## Questions for the owner
-
-The brief doesn't settle these. Each says what the game does today, and then what it could do.
-
-1. **May a storm's clock be dodged?** A dialog pauses it, and a reload winds it back to 15 seconds.
-   The time that's left could be saved with the night.
-2. **Is a hand-made word list enough?** It's tested against 960 everyday words, but has few long
-   ones, and refuses some real ones, such as STEALER and TRIER. A published list would
-   refuse fewer, and would make the hints more obscure.
-3. **Should a new day open on its own swarm?** The page opens on the last night that was saved, even
-   a finished one, and the day's swarm is under "New night". It could replace a finished night.
-4. **May a night open with a screen blocked?** About one in a hundred does, and costs a patience
-   unless the first word clears it. Dealing those again would change the nights that are saved.
-5. **May a word turn a letter away from its own gaps?** Its gaps compete, and the shares change with
-   each landing. So about one word in a hundred sends a letter that was heading for one of its
-   screens to one that it didn't touch, as the outlines show. Another rule for the current could
-   bar that.
-
 ## How to play
 
 - **Drag, tap or type** a word of three letters or more through touching jellyfish. A word of *n*
@@ -44,12 +26,16 @@ The brief doesn't settle these. Each says what the game does today, and then wha
   as a wait, and the chain and its drag carry on.
 
 There are three hints a night, and three tides: a gentle neap, a hard spring, and a storm whose waves
-come every 15 seconds. A first visit opens on the day's swarm, which is the same for everyone. The
-night in progress and your best scores are kept in the browser. "How to play" lists the keys.
+come every 15 seconds. A dialog pauses a storm's clock, and a reload winds it back.
 
-Backspace takes back the last letter from A to Z that was typed, whether it was accepted or refused.
-While a refused one remains, the first Enter only says so, and the second lifts what's left of the
-word. Escape, a hint and a press on a jellyfish forget the refused letters.
+A first visit opens on the day's swarm, which is the same for everyone. Your night and your best
+scores are kept in the browser. So a later visit opens on the last night that was saved, even a
+finished one, and the day's swarm is under "New night".
+
+"How to play" lists the keys. Backspace takes back the last letter from A to Z that was typed,
+whether it was accepted or refused. While a refused one remains, the first Enter only says so, and
+the second lifts what's left of the word. Escape, a hint and a press on a jellyfish forget the
+refused letters.
 
 ## The rules that it keeps
 
@@ -114,8 +100,13 @@ trusted: its types are checked as it's read, and its moves go through `Night.pla
 - "Each is used once" is read as each jellyfish. The same word may be spelled again with others.
 - A screen draws by the cube of the room that it has left. It takes its water from that share of the
   bay's width, in order from left to right, and the shares are worked out again after each landing.
-- The word list was written for this game, and has over 20,000 forms. It's fullest for short words,
-  and will refuse some real ones. To add one, see site/src/words/words.stet. There is no Q.
+  So a word's gaps compete, and about one word in a hundred turns a letter from one of its own
+  screens to one that it didn't touch. The outlines show it.
+- A night may open with a screen blocked. About one in a hundred does, and costs a patience unless
+  the first word clears it.
+- The word list was written by hand for this game, and has over 20,000 forms. It's tested against 960
+  everyday words, but has few long ones, and will refuse some real ones. To add one, see
+  site/src/words/words.stet. There is no Q.
 - A save holds only the tide, the seed and the moves, and is replayed through the rules. So a change
   to the rules or the deal changes a night that's in progress.
 - A tab that has missed another's moves catches up at its next move, which is dropped. If that move
