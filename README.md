@@ -13,10 +13,10 @@ It's written in Stet, whose pages are experimental. This one has only been tried
 
 - **Drag, tap or type** a word of three letters or more through touching jellyfish. A word of *n*
   letters scores 10 × *n* × (*n* − 2), or double if any of its jellyfish is golden.
-- **Each word lets a wave in,** and so does "Let it in". The water rushes to the clearest screens,
-  so the gap that you open is where the next pile grows. Outlines show which pile each letter will
-  join, and they move as you trace. With a word traced, "Let it in" first lets that go, so that you
-  see what waiting will do.
+- **Each word lets a wave in,** unless it answers a call, and so does "Let it in". The water rushes
+  to the clearest screens, so the gap that you open is where the next pile grows. Outlines show which
+  pile each letter will join, and they move as you trace. With a word traced, "Let it in" first lets
+  that go, so that you see what waiting will do.
 - **Tap a pump** to shut it for one wave, and steer a letter elsewhere. Six jellyfish block a screen.
 - **Each shut or blocked screen darkens a district,** and costs one of the town's 12 patience a wave.
   At none, the night ends in a blackout. Each letter after a word's fourth wins one back, and what's
@@ -36,6 +36,27 @@ finished one, and the day's swarm is under "New night".
 whether it was accepted or refused. While a refused one remains, the first Enter only says so, and
 the second lifts what's left of the word. Escape, a hint and a press on a jellyfish forget the
 refused letters.
+
+### The town's calls
+
+Just after waves 4, 8, 12, 16 and 20, the Fish Market, the Lighthouse, Mill Lane, the Hospital and
+the Funfair call in turn for a word, even if they're dark. Shutting a pump can steer its missing
+letters in.
+
+- **The word** has four letters or more. It can't be lifted now, or after a plain wait, but it can
+  after one wait with one pump shut, which the night would survive. The longest such word is called,
+  and of equals the first alphabetically. If there's none, that district doesn't call.
+- **Lifting just that word answers the call,** by any chain. It scores 500 more, which gold doesn't
+  double, and which counts in a hint and in the report.
+- **An answer lets no wave in.** The piles settle, shut pumps stay shut, and dark districts cost
+  nothing. Its letters win patience back as usual, and a storm's clock starts again.
+- **An unanswered call lapses** as the third wave after it lands. That costs 2 patience, which is
+  added up with that wave's gains and dark districts before the limits of 0 and 12 apply. It can
+  cause a blackout, and the gauge shows it beforehand. Once a call is over, its word is ordinary.
+- **The report** lists the calls, and the lowest-numbered pump that would have brought each word that
+  went unanswered.
+
+A night that was saved before there were calls plays on to its end without them.
 
 ## The rules that it keeps
 
