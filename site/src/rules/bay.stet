@@ -176,6 +176,11 @@ pub spec fn Bay.can_lift(self, cells: [Cell]) -> Bool {
   cells.size >= 3 and @has_chain(cells) and words.is_listed(@letters_in(cells))
 }
 
+// Whether the word can be lifted, by any chain.
+pub spec fn Bay.offers(self, word: Str) -> Bool {
+  any cells: List<Cell> { @can_lift(cells) and @letters_in(cells) == word.bytes }
+}
+
 pub spec fn Bay.has_chain(self, cells: [Cell]) -> Bool {
   grid.is_unbroken(cells) and grid.has_no_repeats(cells) and cells.all(cell => @has_jelly(cell))
 }

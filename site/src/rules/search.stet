@@ -1,4 +1,4 @@
-// Finds chains among the stuck jellyfish, for typed words and for hints. It only proposes them,
+// Finds chains among the stuck jellyfish, for typed words, hints and calls. It only proposes them,
 // and Bay.lift decides.
 import ./bay { Bay }
 import ./grid { Cell, lane_count, lane_depth }
@@ -28,25 +28,29 @@ pub fn stuck_cells(bay: Bay) -> List<Cell> {
   cells
 }
 
-// Every way to add one more jellyfish to one of the chains.
-fn extensions(bay: Bay, chains: [Chain]) -> List<Chain> {
+// Every way to add one of the cells to one of the chains.
+fn extensions(bay: Bay, chains: [Chain], cells: [Cell]) -> List<Chain> {
   proved require every chain in chains { bay.has_chain(chain) }
+  proved require every cell in cells { bay.has_jelly(cell) }
   claim every grown in result { grows_from(bay, grown, chains) }
   claim every grown: Chain {
-    if grows_from(bay, grown, chains) { result.has(grown) }
+    if grows_from(bay, grown, chains) and cells.has(grown[grown.size - 1]) { result.has(grown) }
   }
 
-  cells = stuck_cells(bay)
   var longer = List<Chain>()
   for i, chain in chains {
     invariant every grown: Chain {
-      if grows_from(bay, grown, chains[..i]) { longer.has(grown) }
+      if grows_from(bay, grown, chains[..i]) and cells.has(grown[grown.size - 1]) {
+        longer.has(grown)
+      }
     }
 
     for j, cell in cells {
       invariant every grown in longer { grows_from(bay, grown, chains) }
       invariant every grown: Chain {
-        if grows_from(bay, grown, chains[..i]) { longer.has(grown) }
+        if grows_from(bay, grown, chains[..i]) and cells.has(grown[grown.size - 1]) {
+          longer.has(grown)
+        }
       }
 
       invariant every tried in cells[..j] {
@@ -100,7 +104,8 @@ pub fn chains_spelling(bay: Bay, letters: Str) -> List<Chain> {
       starts_of_chains(bay, chain, i)
     }
 
-    chains = extensions(bay, chains).filter(chain => letters.starts_with(letters_of(bay, chain)))
+    chains = extensions(bay, chains, stuck_cells(bay))
+      .filter(chain => letters.starts_with(letters_of(bay, chain)))
   }
 
   prove every chain in chains { chain.size <= lane_count * lane_depth } by {
@@ -113,27 +118,63 @@ pub fn chains_spelling(bay: Bay, letters: Str) -> List<Chain> {
 pub fn every_word(bay: Bay) -> List<Chain> {
   claim every chain: Chain { result.has(chain) == bay.can_lift(chain) }
 
-  var found = List<Chain>()
-  var chains: List<Chain> = [[]]
-  spec var size = 0
+  whole_words(bay, leads_from(bay, [[]]))
+}
+
+// A lead is a chain that spells the start of a word, or all of it.
+spec fn is_lead(bay: Bay, chain: [Cell]) -> Bool {
+  bay.has_chain(chain) and words.is_start_of_listed(bay.letters_in(chain))
+}
+
+// These chains, and every lead that begins with one of them.
+fn leads_from(bay: Bay, starts: [Chain]) -> List<Chain> {
+  proved require every chain in starts { bay.has_chain(chain) }
+  claim every chain in result { bay.has_chain(chain) }
+  claim every lead: Chain {
+    if is_lead(bay, lead) and starts.any(start => lead.starts_with(start)) { result.has(lead) }
+  }
+
+  cells = stuck_cells(bay)
+  var found = List<Chain>(), chains = starts.list()
   while not chains.is_empty() {
-    invariant every word in found { bay.can_lift(word) }
-    invariant every word: Chain {
-      if bay.can_lift(word) and word.size <= size { found.has(word) }
-    }
-
-    // Every word that's still to be found begins with one of the chains.
-    invariant begin_all_words(bay, chains, size)
-
-    longer = extensions(bay, chains)
-    promising = word_beginnings(bay, longer)
-    proof no_word_is_dropped(bay, chains, longer, promising, size)
-    chains = promising
-    found.extend(whole_words(bay, chains))
-    spec size += 1
+    found.extend(chains)
+    chains = word_beginnings(bay, extensions(bay, chains, cells))
   }
 
   found
+}
+
+// A wave only adds to the tops of the piles, so a bay's leads outlast it. Keeping them saves most
+// of the work of finding out what each of several waves would bring.
+pub type Survey { pub readonly bay: Bay, leads: List<Chain> }
+  claim every lead in @leads { @bay.has_chain(lead) }
+  claim every lead: Chain {
+    if is_lead(@bay, lead) { @leads.has(lead) }
+  }
+
+pub fn Survey.new(bay: Bay) -> Survey {
+  claim identical(result.bay, bay)
+
+  Survey { bay, leads: leads_from(bay, [[]]) }
+}
+
+pub fn Survey.words(self) -> List<Text> {
+  claim every word: Text { result.has(word) == @bay.offers(word) }
+
+  whole_words(@bay, @leads).map(chain => letters_of(@bay, chain))
+}
+
+// The words that run through a jellyfish which has landed since the survey.
+pub fn Survey.words_brought(self, later: Bay) -> List<Text> {
+  proved require every lane in 0..lane_count { later.piles[lane].starts_with(@bay.piles[lane]) }
+  claim every word in result { later.offers(word) }
+  claim every word: Text {
+    if later.offers(word) and not @bay.offers(word) { result.has(word) }
+  }
+
+  landed = stuck_cells(later).filter(cell => not @bay.has_jelly(cell))
+  starts = word_beginnings(later, extensions(later, @leads, landed))
+  whole_words(later, leads_from(later, starts)).map(chain => letters_of(later, chain))
 }
 
 fn word_beginnings(bay: Bay, chains: [Chain]) -> List<Chain> {
