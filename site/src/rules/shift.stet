@@ -4,12 +4,15 @@ import json { Json }
 import ./night { Move, Night }
 import ./swarm { Seed, Tide }
 
-pub data Shift { tide: Tide, seed: Seed, moves: List<Move> = [] }
+// A night that was saved before there were calls doesn't mention them, and goes on without.
+pub data Shift { tide: Tide, seed: Seed, moves: List<Move> = [], has_calls: Bool = false }
 Shift is Json
+
+pub fn Shift.new(tide: Tide, seed: Seed) -> Shift { Shift { tide, seed, has_calls: true } }
 
 // A move that the rules refuse is left out.
 pub fn Shift.replay(self) -> Night {
-  var night = Night(swarm.deal(@tide, @seed))
+  var night = Night(swarm.deal(@tide, @seed), has_calls: @has_calls)
   for move in @moves { _ = night.play(move) }
   night
 }
