@@ -63,7 +63,7 @@ type Turns = List<Turn> where it.size <= 12
 
 fn take_turn(edit night: Night, turn: Turn) {
   match turn {
-    :lift_best => if search.best_word(night.bay) is some(chain) { _ = night.play(:lift(chain)) }
+    :lift_best => if search.best_word(night) is some(chain) { _ = night.play(:lift(chain)) }
     :wait => _ = night.play(:wait)
     :shut(lane) => _ = night.play(:switch_pump(lane))
     :shut_all => for lane in 0..lane_count {

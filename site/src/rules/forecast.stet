@@ -1,4 +1,4 @@
-// What the next wave will do. This plays the move on a copy of the night, so it can't disagree with
+// What the next move will do. This plays the move on a copy of the night, so it can't disagree with
 // the rules.
 import ./bay { without }
 import ./grid { Cell, Lane, lane_count }
@@ -6,11 +6,16 @@ import ./jelly { Jelly }
 import ./night { Move, Night, Patience }
 import ./wave
 
-// The lane is none for a jellyfish that no screen will draw.
+// The lane is none for a jellyfish that stays adrift, since no screen draws or no wave comes in.
 pub data Landing { jelly: Jelly, lane: Lane? }
 
 // The landings are in the order in which they'll happen.
-pub data Forecast { draws: List<Size>, landings: List<Landing>, patience: Patience }
+pub data Forecast {
+  draws: List<Size>,
+  landings: List<Landing>,
+  patience: Patience,
+  is_answer: Bool,
+}
 
 // Supposes that the traced cells are lifted, if they're a word, and otherwise that the player
 // waits.
@@ -33,6 +38,11 @@ pub fn Forecast.new(night: Night, traced: [Cell]) -> Forecast {
 
   claim result.patience == outcome.patience
 
+  // An answer is known for one, and shows no outlines.
+  claim result.is_answer
+    == (night.ending() is none and is_word and night.is_answered_by(:lift(traced)))
+  claim if result.is_answer { result.landings.all(landing => landing.lane is none) }
+
   // The current is the one that the wave's first jellyfish will meet.
   spec lifted = if is_word { night.bay.jellies_at(traced) } else { [] }
   claim result.draws
@@ -42,13 +52,15 @@ pub fn Forecast.new(night: Night, traced: [Cell]) -> Forecast {
   _ = cleared.lift(traced) catch _ {}
   prove cleared.piles == night.bay.piles.map(pile => without(pile, lifted))
 
-  var after = copy night
-  if not after.play(:lift(traced)) { _ = after.play(:wait) }
+  var after = night.rehearsal()
+  is_lifted = after.play(:lift(traced))
+  if not is_lifted { _ = after.play(:wait) }
+  is_answer = is_lifted and after.waves_landed == night.waves_landed
   landings = night.bay.drifting.map(jelly => {
     Landing { jelly, lane: after.bay.piles.find_where(pile => pile.has(jelly)) }
   })
 
-  Forecast { draws: cleared.draws(), landings, patience: after.patience }
+  Forecast { draws: cleared.draws(), landings, patience: after.patience, is_answer }
 }
 
 // Only the claims call this, since they can't make a move for themselves.

@@ -1,4 +1,6 @@
 import ./sample_bays { bay_with, cells }
+import ./sample_nights { ground_called }
+import ./search
 
 fn crowded_night() -> Night {
   piles = ["xxxx", "xxxx", "xxxx", "xxxx", "xxxx", "xxxx", "xxxx", "tide", "xxxxxx"]
@@ -24,4 +26,13 @@ test "it shows what the dark districts will cost, and who'll be left drifting" {
   for lane in 0..8 { _ = night.play(:switch_pump(lane)) }
   expect Forecast(night, []).patience == 3
   expect Forecast(night, []).landings.all(landing => landing.lane is none)
+}
+
+test "it shows a lapse beforehand, and only the gain for an answer" {
+  expect Forecast(ground_called("2 .").replay(), []).patience == 11
+  night = ground_called("2 . .").replay()
+  expect Forecast(night, []).patience == 9 and not Forecast(night, []).is_answer
+  answer = Forecast(night, search.chains_spelling(night.bay, "ground")[0])
+  expect answer.is_answer and answer.patience == 12
+  expect answer.landings.map(landing => landing.lane) == [none, none, none]
 }

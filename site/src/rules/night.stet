@@ -135,6 +135,9 @@ pub fn Night.open_call(self) -> read Call? {
 
 pub fn Night.is_answer(self, word: Str) -> Bool { @open_call() is some(call) and call.word == word }
 
+// A copy to try one move on. It's spared the search for the call that would follow.
+pub fn Night.rehearsal(self) -> Night { Night { ..self, has_calls: false } }
+
 // What these jellyfish would bring in now.
 pub fn Night.haul_for(self, jellies: [Jelly]) -> Haul {
   require jellies.size <= lane_count * lane_depth

@@ -1,5 +1,5 @@
 // What's said about a night once it's over.
-import ./night { Haul, Move, Night, haul_of }
+import ./night { Haul, Move, Night }
 import ./search
 import ./shift { Shift }
 
@@ -23,7 +23,7 @@ fn best_missed(take night: Night, moves: [Move]) -> Haul? {
     // A wave's best word isn't enough, since it may turn out to be one that's lifted elsewhere.
     if move is :lift(_) | :wait {
       chances.extend(
-        search.every_word(night.bay).map(chain => haul_of(night.bay.jellies_at(chain)))
+        search.every_word(night.bay).map(chain => night.haul_for(night.bay.jellies_at(chain)))
       )
     }
 

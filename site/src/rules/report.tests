@@ -1,7 +1,8 @@
 import ./sample_bays { bay_with, cells }
+import ./sample_nights { ground_called }
 
 fn best_move(shift: Shift) -> Move {
-  :lift(search.best_word(shift.replay().bay) else panic("this swarm opens with words"))
+  :lift(search.best_word(shift.replay()) else panic("this swarm opens with words"))
 }
 
 test "a word gets away from someone who waits, but not from someone who lifts it" {
@@ -30,4 +31,10 @@ test "the best word is the one that scored most, and not the longest" {
   expect night.play(:lift(first_pile))
     and night.play(:lift(cells([(2, 0), (2, 1), (2, 2), (2, 3)])))
   expect best_haul(night)?.word == "blue"
+}
+
+test "an answer's 500 counts toward the best word, and toward the one that got away" {
+  ground = Haul { word: "ground", points: 740, is_golden: false }
+  expect best_haul(ground_called("2 . ground").replay()) == ground
+  expect one_that_got_away(ground_called("2 . . .")) == ground
 }

@@ -3,7 +3,7 @@
 import ./bay { Bay }
 import ./grid { Cell, lane_count, lane_depth }
 import ./jelly { spelling }
-import ./night { haul_of }
+import ./night { Night, haul_of }
 import ../words/words
 
 part lemmas/search
@@ -197,7 +197,8 @@ fn whole_words(bay: Bay, chains: [Chain]) -> List<Chain> {
   chains.filter(chain => words.is_word(letters_of(bay, chain)))
 }
 
-pub fn best_word(bay: Bay) -> Chain? {
+pub fn best_word(night: Night) -> Chain? {
+  spec bay = night.bay
   claim never panics
 
   // A hint can always be lifted, and there's none only when no word can be.
@@ -205,14 +206,15 @@ pub fn best_word(bay: Bay) -> Chain? {
   claim every chain: Chain {
     if bay.can_lift(chain) {
       result is some(best)
-        and haul_of(bay.jellies_at(best)).points >= haul_of(bay.jellies_at(chain)).points
+        and night.haul_for(bay.jellies_at(best)).points
+          >= night.haul_for(bay.jellies_at(chain)).points
     }
   }
 
-  chains = every_word(bay)
+  chains = every_word(night.bay)
   prove every chain in chains { chain.size <= lane_count * lane_depth } by {
     grid.a_chain_fits_the_grid(chain)
   }
 
-  chains.max_by(chain => haul_of(bay.jellies_at(chain)).points)
+  chains.max_by(chain => night.haul_for(night.bay.jellies_at(chain)).points)
 }

@@ -1,4 +1,5 @@
 import ./sample_bays { bay_with, cells }
+import ./sample_nights { ground_called }
 
 test "every word in a pile is found, in either direction" {
   bay = bay_with(["star"])
@@ -6,10 +7,11 @@ test "every word in a pile is found, in either direction" {
     == ["rat", "rats", "star", "tar"]
 }
 
+fn best_in(piles: [Str]) -> Chain? { best_word(Night.resuming(bay_with(piles), [[]])) }
+
 test "the best word counts a golden jellyfish double" {
-  bay = bay_with(["water", "", "Tide"])
-  expect best_word(bay) == cells([(2, 0), (2, 1), (2, 2), (2, 3)])
-  expect best_word(bay_with(["xzj"])) is none and best_word(bay_with([])) is none
+  expect best_in(["water", "", "Tide"]) == cells([(2, 0), (2, 1), (2, 2), (2, 3)])
+  expect best_in(["xzj"]) is none and best_in([]) is none
 }
 
 test "typed letters find each chain that spells them, golden ones first" {
@@ -26,4 +28,11 @@ test "a wave brings the words that begin with, end with or pass through what it 
     == ["eat", "sea", "seat", "tars"]
   expect Survey(bay_with(["o", "", "d"])).words_brought(bay_with(["o", "l", "d"])) == ["old"]
   expect survey.words_brought(survey.bay).is_empty()
+}
+
+// INDOOR has a golden jellyfish, and scores 480 to GROUND's 240.
+test "the best word counts an answer's 500, until the call lapses" {
+  (script, expected) = each(("2 .", true), ("2 . . .", false))
+  night = ground_called(script).replay()
+  expect (best_word(night).map(chain => letters_of(night.bay, chain)) == "ground") == expected
 }

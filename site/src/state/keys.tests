@@ -229,7 +229,7 @@ test "Enter lifts the word after a pump has been clicked, but presses a pump tha
 fn open_late_night() -> BrowserTab {
   var shift = Shift { tide: :neap, seed: 20270301 }
   for _ in 0..22 {
-    shift.moves.push(:lift(search.best_word(shift.replay().bay) else panic("it has words")))
+    shift.moves.push(:lift(search.best_word(shift.replay()) else panic("it has words")))
   }
 
   tab = open_game()
@@ -309,7 +309,7 @@ test "a hint that wasn't used has to be paid for again after a wave" {
 // Lifting the best word each time leaves this swarm with none after seven waves.
 test "a hint costs nothing when there's no word to find" {
   var shift = Shift { tide: :neap, seed: 44 }
-  while search.best_word(shift.replay().bay) is some(chain) { shift.moves.push(:lift(chain)) }
+  while search.best_word(shift.replay()) is some(chain) { shift.moves.push(:lift(chain)) }
   tab = open_game()
   tab.store(:local, "shift", json.encode(shift))
   tab.click("Hint, 3 left")

@@ -2,7 +2,6 @@
 import ../rules/forecast { Forecast }
 import ../rules/grid { Cell, Lane }
 import ../rules/jelly { Letter, spelling }
-import ../rules/night { haul_of }
 import ../rules/search
 import ../rules/tracing { Trace }
 import ./game
@@ -19,7 +18,7 @@ pub live jellies = @cells.filter_map(cell => game.night.bay.jelly_at(cell))
 pub live letters = spelling(@jellies)
 
 // What the chain would bring in, if it's a word.
-pub live haul = if game.night.bay.flaw(@cells) is none { some(haul_of(@jellies)) } else { none }
+pub live haul = if game.night.bay.flaw(@cells) is none { some(game.night.haul_for(@jellies)) } else { none }
 
 pub live forecast = Forecast(game.night, @cells)
 
@@ -86,7 +85,7 @@ pub fn move_to_other_chain() {
 pub fn show_hint() {
   if not game.has_hint {
     complain("There are no hints left tonight.")
-  } else if search.best_word(game.night.bay) is some(chain) {
+  } else if search.best_word(game.night) is some(chain) {
     clear()
     if game.pay_for_hint() { choose(chain) }
   } else {

@@ -53,7 +53,7 @@ test "dawn adds the patience that's left to the words" {
   var shift = Shift { tide: :neap, seed: 5 }
   for _ in 0..23 {
     shift.moves.push(
-      if search.best_word(shift.replay().bay) is some(chain) { :lift(chain) } else { Move.wait }
+      if search.best_word(shift.replay()) is some(chain) { :lift(chain) } else { Move.wait }
     )
   }
 
