@@ -90,6 +90,9 @@ dialog h2 {
 .dashboard .ledger { grid-area: ledger }
 .game .dashboard .hauls { display: none }
 
+/* A call's room is always kept, so that the piles never move under a finger. */
+.dashboard .call-board { grid-area: 4 / 1 / auto / -1; height: 36px }
+
 .stage {
   grid-area: stage;
   position: relative;
@@ -139,6 +142,8 @@ dialog h2 {
   .dashboard .score { --figure-size: clamp(1.5rem, 5.6dvh, 3.6rem); text-align: left }
   .dashboard .tools { margin: auto 0 -1dvh -8px }
   .tools span { display: inline }
+  .dashboard .call-board { flex: none; height: auto }
+  .game .call-board .quiet { display: none }
 
   .game .dashboard .hauls {
     display: flex;

@@ -1,7 +1,9 @@
 import browser
 import widgets/tooltips { Tooltips }
+import ./state/game
 import ./state/keys
 import ./state/sheets
+import ./views/call_board { CallBoard }
 import ./views/gauges { Hauls, Ledger, NightGauge, PatienceGauge, ScoreGauge }
 import ./views/help { Help }
 import ./views/new_night { NewNight }
@@ -24,6 +26,7 @@ view Page() {
       <div class="quay right">
         <ScoreGauge/>
         <Ledger/>
+        if game.shift.has_calls { <CallBoard/> }
         <Hauls/>
       </div>
     </div>

@@ -3,9 +3,11 @@
 //
 //     lane  0      1     2     3      4     5    6    7     8
 //           Ridrg  ooel  Wasn  lieem  rsdT  ina  Pus  hftp  eace
+import json
 import test_tabs { BrowserTab, TestColor, css, open_blank_tab, wait }
 import ./picture/layout { Layout, Point, horizon_y, place_in }
 import ./picture/town
+import ./rules/shift { Shift }
 
 pub const face: List<(Int, Int)> = [(7, 1), (8, 1), (8, 2), (8, 3)]
 pub const oasis: List<(Int, Int)> = [(1, 1), (2, 1), (2, 2), (3, 1), (4, 1)]
@@ -16,6 +18,14 @@ pub fn open_game() -> BrowserTab {
   tab.set_frame_rate(2)
   tab.visit("/")
   wait(1s)
+  tab
+}
+
+// The window is a phone's, which is quicker to paint.
+pub fn open_at(shift: Shift) -> BrowserTab {
+  tab = open_game()
+  tab.resize(390, 600)
+  tab.store(:local, "shift", json.encode(shift))
   tab
 }
 
@@ -52,6 +62,8 @@ pub fn tap(tab: BrowserTab, places: [(Int, Int)]) {
 }
 
 pub fn readout(tab: BrowserTab) -> Text { tab.texts(css(".readout p:not(.tip)")).join("") }
+
+pub fn call_board(tab: BrowserTab) -> List<Text> { tab.texts(css(".call-board [role=status] p")) }
 
 pub fn color_at(tab: BrowserTab, point: Point) -> TestColor {
   pixel = layout_of(tab).to_pixels(point)

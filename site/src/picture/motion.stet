@@ -79,12 +79,15 @@ fn Motion.fly_rescued(edit self, night: Night, seconds: F64) {
   @flights.retain(flight => flight.age < flight_seconds)
 
   bay = night.bay
-  jellies = bay.rescued.last_items(night.hauls.last()?.word.size else 0)
-  if not jellies.is_empty() and jellies.all(jelly => @sprites.get(jelly.id)?.jelly == jelly) {
-    @flights.push(Flight {
-      jellies,
-      starts: jellies.filter_map(jelly => @sprites.get(jelly.id)?.at),
-    })
+  if night.hauls.last() is some(haul) {
+    jellies = bay.rescued.last_items(haul.word.size)
+    if jellies.all(jelly => @sprites.get(jelly.id)?.jelly == jelly) {
+      @flights.push(Flight {
+        jellies,
+        points: haul.points,
+        starts: jellies.filter_map(jelly => @sprites.get(jelly.id)?.at),
+      })
+    }
   }
 
   in_water = bay.drifting + bay.piles.flatten()

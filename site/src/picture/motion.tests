@@ -3,6 +3,7 @@ import ../rules/forecast { Forecast }
 import ../rules/grid { Cell, Lane }
 import ../rules/jelly { spelling }
 import ../rules/sample_bays { bay_with, cells }
+import ../rules/sample_nights { ground_called }
 import ../rules/search
 import ../rules/swarm { Seed, Tide }
 
@@ -34,6 +35,15 @@ test "of two words that were lifted between frames, only the second flies" {
 
   motion.advance(facts_of(night), 0.1)
   expect motion.flights.map(flight => spelling(flight.jellies)) == ["bay"]
+}
+
+test "an answer flies off with its 500" {
+  var motion = Motion()
+  for script in ["2 .", "2 . ground"] {
+    motion.advance(facts_of(ground_called(script).replay()), 0.1)
+  }
+
+  expect motion.flights.map(flight => flight.points) == [740]
 }
 
 test "a new night leaves nothing of the old one" {

@@ -4,12 +4,11 @@ import ./brush { Pen, color, disc, glow, outline, polygon, ramp, trace_circle, t
 import ./jellyfish { coat_of }
 import ./layout { Layout, Point, horizon_y, lane_width, mix }
 import ../rules/jelly { Jelly }
-import ../rules/night { haul_of }
 
 pub const flight_seconds = 2.4
 
 // A word on its way to the boat. It was lifted from these places `age` seconds ago.
-pub data Flight { jellies: List<Jelly>, starts: List<Point>, age: F64 = 0.0 }
+pub data Flight { jellies: List<Jelly>, points: Int, starts: List<Point>, age: F64 = 0.0 }
 
 fn mooring(layout: Layout) -> Point {
   Point { x: min(layout.half_width() - 40.0, 540.0), y: horizon_y + 34.0 }
@@ -64,7 +63,7 @@ pub fn draw_flight(pen: Pen, layout: Layout, flight: Flight) {
   }
 
   opacity = ramp(flight.age, 0.4, 0.7) - ramp(flight.age, 1.3, 1.7)
-  points = "+{haul_of(flight.jellies).points}"
+  points = "+{flight.points}"
   write(pen, points, Point { x: 0.0, y: line_y + 56.0 }, 30, color(0x8cf5c8).css(opacity))
 }
 

@@ -133,6 +133,18 @@ pub fn Night.open_call(self) -> read Call? {
   if latest.fate == :open { latest } else { none }
 }
 
+// The call that can still be answered, or else one that has ended since the last wave came in.
+pub fn Night.call_on_show(self) -> read Call? {
+  latest = try @calls.last()
+  is_news = match latest.fate {
+    :open => @ending() is none
+    :answered(after_wave) => after_wave == @waves_landed
+    :lapsed => latest.lapses_at() == @waves_landed
+  }
+
+  if is_news { latest } else { none }
+}
+
 pub fn Night.is_answer(self, word: Str) -> Bool { @open_call() is some(call) and call.word == word }
 
 // A copy to try one move on. It's spared the search for the call that would follow.

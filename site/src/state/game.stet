@@ -1,18 +1,26 @@
 // The night that's being played. It's saved at each move, and is the same in every tab.
 import storage
 import time
-import ../rules/night { Move }
+import ../rules/night { Move, Night }
 import ../rules/shift { Shift }
 import ../rules/swarm { Seed, Tide }
 import ./records
 import ./selection
 import ./sound
 
-var first_shift = Shift { tide: :neap, seed: todays_seed() }
+var first_shift = Shift(:neap, todays_seed())
+
+// What this tab's last move led to. Playing that out again would search for each of its calls.
+var last_played: (Shift, Night)? = none
 
 live saved = storage.slot("shift", @first_shift, on.outside_change: selection.clear())
 pub live shift = @saved.value
-pub live night = @shift.replay()
+
+pub live night = match @last_played {
+  some((played, outcome)) if played == @shift => outcome
+  else => @shift.replay()
+}
+
 pub live is_over = @night.ending() is not none
 
 // A hint that's been paid for can be seen again until the piles change.
@@ -37,13 +45,15 @@ fn save(next: Shift) -> Bool {
 }
 
 // Returns false if the tab was behind.
-pub fn begin(tide: Tide, seed: Seed) -> Bool { save(Shift { tide, seed }) }
+pub fn begin(tide: Tide, seed: Seed) -> Bool { save(Shift(tide, seed)) }
 
 // Returns false if the rules refuse the move, or the tab was behind.
 pub fn play(move: Move) -> Bool {
   var trial = copy @night
   if not trial.play(move) { return false }
-  if not save(Shift { ..@shift, moves: @shift.moves + [move] }) { return false }
+  next = Shift { ..@shift, moves: @shift.moves + [move] }
+  if not save(next) { return false }
+  @last_played = (next, trial)
   if trial.ending() is not none { records.enter(@shift.tide, trial.score()) }
   announce(move)
   true

@@ -18,7 +18,11 @@ pub live jellies = @cells.filter_map(cell => game.night.bay.jelly_at(cell))
 pub live letters = spelling(@jellies)
 
 // What the chain would bring in, if it's a word.
-pub live haul = if game.night.bay.flaw(@cells) is none { some(game.night.haul_for(@jellies)) } else { none }
+pub live haul = if game.night.bay.flaw(@cells) is none {
+  some(game.night.haul_for(@jellies))
+} else {
+  none
+}
 
 pub live forecast = Forecast(game.night, @cells)
 
@@ -130,9 +134,10 @@ pub fn switch_pump(lane: Lane) {
 // the player sees what waiting will do before it's done.
 pub fn let_wave_in() {
   word = @haul.map(haul => haul.word.upper_ascii())
+  shown = if @forecast.is_answer { "The gauge was" } else { "The outlines were" }
   clear()
   match word {
-    some(dropped) => complain("The outlines were for {dropped}. Press again to let the wave in.")
+    some(dropped) => complain("{shown} for {dropped}. Press again to let the wave in.")
     none => _ = game.play(:wait)
   }
 }

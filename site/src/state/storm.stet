@@ -24,8 +24,9 @@ pub live countdown = @interval.map(interval => {
   }
 })
 
+// An answer winds it too, though no wave lands.
 task wind_the_clock {
-  restart on game.night.waves_landed
+  restart on game.night.waves_landed, game.night.hauls.size
 
   @waited_ms = 0.0
 }

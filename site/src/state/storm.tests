@@ -1,7 +1,10 @@
 import json
 import test_tabs { BrowserTab, becomes_true, css, wait }
-import ../playing { expect_no_surprise, hold, open_game, piles, point_to, readout, tap, type_keys }
+import ../playing {
+  expect_no_surprise, hold, open_at, open_game, piles, point_to, readout, tap, type_keys,
+}
 import ../rules/night { Move }
+import ../rules/sample_nights { sisals_called }
 import ../rules/shift { Shift }
 
 with test_tabs
@@ -69,13 +72,6 @@ test "two tabs whose clocks run out together let in one wave, and not two" {
 
 fn after_waits(waits: Size) -> Shift {
   Shift { tide: :storm, seed: 5, moves: List.filled(waits, Move.wait) }
-}
-
-fn open_at(shift: Shift) -> BrowserTab {
-  tab = open_game()
-  tab.resize(390, 600)
-  tab.store(:local, "shift", json.encode(shift))
-  tab
 }
 
 // F, A and X are drifting, and a capital is golden.
@@ -230,4 +226,36 @@ test "a tab that catches up as its clock runs out has time to see the new foreca
   expect tab.stored(:local, "shift") == unseen
   expect_no_surprise(tab, () => wait(3s))
   expect waves_left(tab) == "21 waves left"
+}
+
+test "the clock lifts a traced answer, lets no wave in, and starts again" {
+  set_time_limit(2m)
+  tab = open_at(sisals_called("8 ."))
+  type_keys(tab, "sisals")
+  expect tab.texts(css(".patience p")) == ["8 → 10"]
+  expect becomes_true(16s, () => score(tab) == "740")
+  expect figures(tab)[..3] == ["19 waves left", "740", "10"]
+    and tab.texts(css(".seconds")) == ["15 s"]
+  expect piles(tab)[5..7] == ["Screen 6: S A", "Screen 7: E R C"]
+  wait(14s)
+  expect waves_left(tab) == "19 waves left"
+}
+
+test "an answer that the player lifts winds the clock back too, in every tab" {
+  set_time_limit(2m)
+  (tab, other) = (open_at(sisals_called("8 .")), open_game())
+  other.resize(390, 600)
+  type_keys(tab, "sisals")
+  wait(6s)
+  tab.press("enter")
+  expect [tab, other].flat_map(each => each.texts(css(".seconds"))) == ["15 s", "15 s"]
+}
+
+test "a lapse that the clock brings on is on the gauge beforehand" {
+  set_time_limit(2m)
+  tab = open_at(sisals_called(". ."))
+  type_keys(tab, "parcels")
+  expect tab.texts(css(".patience p")) == ["3 → 0"]
+  expect_no_surprise(tab, () => wait(16s))
+  expect readout(tab) == "Blackout at 00:20." and score(tab) == "700"
 }

@@ -17,6 +17,7 @@ pub view BayInWords() {
         <li>
           match landing.lane {
             some(lane) => "{name(landing.jelly)} is heading for screen {lane + 1}"
+            none if selection.forecast.is_answer => "{name(landing.jelly)} stays adrift"
             none => "{name(landing.jelly)} has nowhere to go"
           }
         </li>

@@ -1,0 +1,42 @@
+// The town's call, or how it has just ended. This is apart from the readout, so that neither a
+// traced word nor a power cut can hide it.
+import ../rules/call { Call, answer_bonus, lapse_cost }
+import ../state/game
+
+pub view CallBoard() {
+  <div class="call-board">
+    <div role="status">
+      if game.night.call_on_show() is some(call) { <Notice call={call}/> }
+    </div>
+    if game.night.call_on_show() is none {
+      <p class="quiet">"The town isn't calling for a word."</p>
+    }
+  </div>
+}
+
+view Notice(call: Call) {
+  title = call.district.title
+  caller = title[..1].upper_ascii() + title[1..]
+  word = call.word.upper_ascii()
+  waves_left = call.lapses_at() - game.night.waves_landed
+
+  match call.fate {
+    :open => <div class="notice" class.urgent={waves_left == 1}>
+      <p>"{caller} calls for " <strong>{word}</strong> " " <b>"+{answer_bonus}"</b></p>
+      <p class="detail">
+        <span class="deadline">
+          "Lapses in {waves_left.with_noun("wave", "waves")}{if waves_left == 1 { "!" } else { "." }}"
+        </span>
+        if game.night.calls.size == 1 { " Shutting a pump can steer the missing letters in." }
+      </p>
+    </div>
+    :answered(_) => <div class="notice answered">
+      <p>"{caller} has its " <strong>{word}</strong> " " <b>"+{answer_bonus}"</b></p>
+      <p class="detail">"The call is answered, and no wave came in."</p>
+    </div>
+    :lapsed => <div class="notice lapsed">
+      <p>"{caller} gave up on " <strong>{word}</strong></p>
+      <p class="detail">"The call has lapsed, which cost {lapse_cost} patience."</p>
+    </div>
+  }
+}
