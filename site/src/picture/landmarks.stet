@@ -143,6 +143,6 @@ fn draw_wheel(pen: Pen, lighting: Lighting) {
   }
 }
 
-fn around(hub: Point, radius: F64, turns: F64) -> Point {
+pub fn around(hub: Point, radius: F64, turns: F64) -> Point {
   Point { x: hub.x + radius * (tau * turns).cos(), y: hub.y + radius * (tau * turns).sin() }
 }

@@ -22,6 +22,7 @@ pub fn draw(pen: Pen, pixel_ratio: F64, facts: Facts, motion: Motion) {
 
   sea.draw(pen, layout, motion.hour, motion.time)
   town.draw(pen, layout, motion)
+  town.draw_signal(pen, layout, facts.night, motion.time)
   rescue.draw_boat(pen, layout, facts.night.bay.rescued, motion.time)
   streams.draw(pen, facts, motion)
   quays.draw(pen, layout)

@@ -5,8 +5,10 @@ import ./brush { Pen, color, glow, polygon, scatter }
 import ./landmarks { Lighting, draw_windows }
 import ./layout { Layout, Point, horizon_y }
 import ./motion { Motion }
+import ./signals
 import ../rules/districts
 import ../rules/grid { Lane, lane_count }
+import ../rules/night { Night }
 
 pub fn district_width(layout: Layout) -> F64 {
   2.0 * min(layout.half_width() - 8.0, 470.0) / F64(lane_count)
@@ -28,6 +30,14 @@ pub fn draw(pen: Pen, layout: Layout, motion: Motion) {
     draw_reflection(pen, lane, width, lighting)
     pen.restore()
   }
+}
+
+pub fn draw_signal(pen: Pen, layout: Layout, night: Night, time: F64) {
+  call = night.call_on_show() else return
+  pen.save()
+  pen.translate(district_x(layout, Int(call.district)), horizon_y)
+  signals.draw(pen, call, night.waves_landed, time)
+  pen.restore()
 }
 
 fn draw_houses(pen: Pen, lane: Lane, width: F64, lighting: Lighting) {

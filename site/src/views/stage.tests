@@ -1,8 +1,10 @@
 import test_tabs { BrowserTab, wait }
 import ../picture/layout { Point, lane_x, place_in, pump_y }
 import ../playing {
-  color_at, dark_districts, face, hold, landings, open_game, painted, piles, readout, type_keys,
+  color_at, dark_districts, face, hold, landings, open_at, open_game, painted, piles, readout,
+  type_keys,
 }
+import ../rules/sample_nights { ground_called }
 
 with test_tabs
 
@@ -101,4 +103,16 @@ test "a jellyfish that has nowhere to go has no outline" {
   type_keys(tab, "123456789")
   wait(2s)
   for lane, height in [5, 4, 4, 5, 4, 3, 3, 4, 4] { expect not has_outline(tab, (lane, height)) }
+}
+
+test "no outlines are drawn while an answer is traced" {
+  steered = ground_called("2 .")
+  tab = open_at(steered)
+  tab.resize(1280, 800)
+  wait(2s)
+  tops = List.filled_by(9, lane => (lane, Int(steered.replay().bay.piles[lane].size)))
+  expect tops.any(top => has_outline(tab, top))
+  type_keys(tab, "ground")
+  wait(1s)
+  expect not tops.any(top => has_outline(tab, top))
 }
