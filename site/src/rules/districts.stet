@@ -13,4 +13,6 @@ pub table District | title: Str {
   funfair          | "the Funfair"
 }
 
+pub fn District.capitalized(self) -> Text { @title[..1].upper_ascii() + @title[1..] }
+
 pub fn lit_by(lane: Lane) -> District { District.all[lane] }

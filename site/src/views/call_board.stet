@@ -15,8 +15,7 @@ pub view CallBoard() {
 }
 
 view Notice(call: Call) {
-  title = call.district.title
-  caller = title[..1].upper_ascii() + title[1..]
+  caller = call.district.capitalized()
   word = call.word.upper_ascii()
   waves_left = call.lapses_at() - game.night.waves_landed
 

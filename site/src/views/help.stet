@@ -2,6 +2,7 @@
 import icons { Icon }
 import widgets/dialog { Dialog }
 import widgets/shortcuts
+import ../rules/call { answer_bonus, lapse_cost, waves_to_answer }
 import ../rules/night { full_patience, points_for_patience }
 import ../rules/swarm { wave_count }
 import ../state/keys
@@ -26,6 +27,10 @@ pub view Help() {
       <Point title="Mind the town." icon={icons.lightbulb_off}>
         "Each idle pump darkens a district, and costs one patience a wave. Lose all {full_patience} and it's a blackout. "
         "Each letter after a word's fourth wins one back. What's left at dawn scores {points_for_patience} apiece."
+      </Point>
+      <Point title="Answer the town's calls." icon={icons.megaphone}>
+        "Every fourth wave, a district may call for a word that's one shut pump and one wait away. "
+        "Lifting it scores {answer_bonus} more, and lets no wave in. After {waves_to_answer} waves the call lapses, and costs {lapse_cost} patience."
       </Point>
       <Point title="A storm won't wait." icon={icons.cloud_lightning}>
         "When its clock runs out, it lifts the word that you've traced. With no word, the wave just comes in."

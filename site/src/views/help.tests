@@ -20,3 +20,12 @@ test "the help says that a storm lifts a traced word" {
     "When its clock runs out, it lifts the word that you've traced.",
   )
 }
+
+test "the help explains calls" {
+  tab = open_game()
+  tab.click("How to play")
+  expect tab.has_text(
+    role(:dialog),
+    "Lifting it scores 500 more, and lets no wave in. After 3 waves the call lapses, and costs 2 patience.",
+  )
+}

@@ -38,3 +38,33 @@ dd {
   font-weight: 600;
   text-align: right;
 }
+
+h3 {
+  margin: 16px 0 0;
+  font-size: 1rem;
+}
+
+.calls {
+  margin-top: 6px;
+  font-size: 0.85rem;
+  line-height: 1.25;
+}
+
+.calls div {
+  padding-block: 4px;
+}
+
+.calls b {
+  display: block;
+  color: var(--foreground);
+}
+
+.calls small {
+  display: block;
+  color: var(--dim);
+  font-weight: 400;
+}
+
+.answered dd {
+  color: var(--mint);
+}

@@ -1,5 +1,6 @@
 // The dialog that sums up a night.
 import widgets/dialog { Dialog }
+import ../rules/call { Call }
 import ../rules/night { Haul, points_for_patience }
 import ../rules/report { best_haul, one_that_got_away }
 import ../state/game
@@ -44,6 +45,12 @@ pub view Report() {
       if best_haul(game.night) is some(haul) { <HaulLine label="Best word" haul={haul}/> }
       if @missed is some(haul) { <HaulLine label="The one that got away" haul={haul}/> }
     </dl>
+    if not game.night.calls.is_empty() {
+      <h3>{calls_answered()}</h3>
+      <dl class="calls">
+        for call in game.night.calls { <CallLine call={call}/> }
+      </dl>
+    }
     if not game.night.hauls.is_empty() {
       <details>
         <summary>{game.night.hauls.size.with_noun("word", "words")} " lifted"</summary><Hauls/>
@@ -61,13 +68,32 @@ view HaulLine(label: Str, haul: Haul) {
   <div><dt>{label}</dt><dd>"{haul.word.upper_ascii()}, for {haul.points}"</dd></div>
 }
 
+view CallLine(call: Call) {
+  <div class.answered={call.is_answered()}>
+    <dt>{call.district.capitalized()} " " <b>{call.word.upper_ascii()}</b></dt>
+    <dd>
+      if call.is_answered() {
+        "Answered"
+      } else {
+        "Unanswered " <small>"Pump {call.pump + 1} would have brought it"</small>
+      }
+    </dd>
+  </div>
+}
+
+fn calls_answered() -> Text {
+  calls = game.night.calls
+  "{calls.count(call => call.is_answered())} of {calls.size.with_noun("call", "calls")} answered"
+}
+
 fn summary() -> Text {
   night = game.night
-  lines: List<Text> = [
+  var lines: List<Text> = [
     "Jellyfish at the Intake: {game.shift.tide.title}, swarm {game.shift.seed}",
     "{headline()}.",
     "{night.score().with_commas()} points, {night.bay.rescued.size} of {night.bay.arrived} rescued",
   ]
 
+  if not night.calls.is_empty() { lines.push(calls_answered()) }
   lines.join("\n")
 }

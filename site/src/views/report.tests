@@ -1,7 +1,10 @@
 import json
 import test_tabs { BrowserTab, css, role, wait }
-import ../playing { dark_districts, drag, face, oasis, open_game, piles, readout, type_keys }
+import ../playing {
+  dark_districts, drag, face, oasis, open_at, open_game, piles, readout, type_keys,
+}
 import ../rules/night { Move }
+import ../rules/sample_nights { ground_called, sisals_called }
 import ../rules/search
 import ../rules/shift { Shift }
 
@@ -90,4 +93,31 @@ test "a record that was set while the tab was asleep is left standing too" {
   cause_blackout(tab)
   wait(3s)
   expect tab.texts(css(".total")) == ["80 your best is 5,000"]
+}
+
+fn calls(tab: BrowserTab) -> List<Text> { tab.texts(css("dialog h3, .calls div")) }
+
+test "a call that lapsed is reported with its pump" {
+  tab = open_at(sisals_called(". ."))
+  type_keys(tab, "parcels")
+  tab.press("enter")
+  wait(3s)
+  expect calls(tab)
+    == ["0 of 1 call answered", "The Fish Market SISALS Unanswered Pump 8 would have brought it"]
+  tab.click("Copy result")
+  expect tab.copied()?.lines().last_items(2).list()
+    == ["700 points, 7 of 57 rescued", "0 of 1 call answered"]
+}
+
+test "an answered call is reported, and so is one that was still open at a blackout" {
+  tab = open_at(ground_called("2 . ground . . ."))
+  cause_blackout(tab)
+  wait(3s)
+  expect calls(tab) == [
+    "1 of 2 calls answered",
+    "The Fish Market GROUND Answered",
+    "The Lighthouse ABIDES Unanswered Pump 1 would have brought it",
+  ]
+  expect tab.texts(css("dialog dl div"))[0] == "Best word GROUND, for 740"
+  expect tab.texts(css(".total")) == ["1,710 your best on this tide"]
 }
