@@ -68,3 +68,12 @@ h3 {
 .answered dd {
   color: var(--mint);
 }
+
+/* The focus starts on a button here, and mustn't scroll the score away to reach it. */
+footer {
+  position: sticky;
+  bottom: 0;
+  background: var(--popover);
+  box-shadow: 0 16px 0 24px var(--popover);
+  margin-top: 20px;
+}

@@ -75,7 +75,7 @@ view CallLine(call: Call) {
       if call.is_answered() {
         "Answered"
       } else {
-        "Unanswered " <small>"Pump {call.pump + 1} would have brought it"</small>
+        "Unanswered " <small>"Steer with pump {call.pump + 1}"</small>
       }
     </dd>
   </div>

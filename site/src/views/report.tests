@@ -103,7 +103,7 @@ test "a call that lapsed is reported with its pump" {
   tab.press("enter")
   wait(3s)
   expect calls(tab)
-    == ["0 of 1 call answered", "The Fish Market SISALS Unanswered Pump 8 would have brought it"]
+    == ["0 of 1 call answered", "The Fish Market SISALS Unanswered Steer with pump 8"]
   tab.click("Copy result")
   expect tab.copied()?.lines().last_items(2).list()
     == ["700 points, 7 of 57 rescued", "0 of 1 call answered"]
@@ -116,8 +116,17 @@ test "an answered call is reported, and so is one that was still open at a black
   expect calls(tab) == [
     "1 of 2 calls answered",
     "The Fish Market GROUND Answered",
-    "The Lighthouse ABIDES Unanswered Pump 1 would have brought it",
+    "The Lighthouse ABIDES Unanswered Steer with pump 1",
   ]
   expect tab.texts(css("dialog dl div"))[0] == "Best word GROUND, for 740"
   expect tab.texts(css(".total")) == ["1,710 your best on this tide"]
+}
+
+test "on a small phone, the calls don't push the headline out of sight" {
+  tab = open_at(ground_called("2 . ground . . ."))
+  tab.resize(320, 568)
+  cause_blackout(tab)
+  wait(3s)
+  expect tab.is_focused("Another night")
+  expect tab.bounding_box(css("dialog h2")).y >= tab.bounding_box(role(:dialog)).y
 }
