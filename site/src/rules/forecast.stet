@@ -3,7 +3,7 @@
 import ./bay { without }
 import ./grid { Cell, Lane, lane_count }
 import ./jelly { Jelly }
-import ./night { Move, Night, Patience }
+import ./night { Night, Patience, played }
 import ./wave
 
 // The lane is none for a jellyfish that stays adrift, since no screen draws or no wave comes in.
@@ -56,16 +56,10 @@ pub fn Forecast.new(night: Night, traced: [Cell]) -> Forecast {
   is_lifted = after.play(:lift(traced))
   if not is_lifted { _ = after.play(:wait) }
   is_answer = is_lifted and after.waves_landed == night.waves_landed
+  proof bay.drifting_is_not_stuck(after.bay)
   landings = night.bay.drifting.map(jelly => {
     Landing { jelly, lane: after.bay.piles.find_where(pile => pile.has(jelly)) }
   })
 
   Forecast { draws: cleared.draws(), landings, patience: after.patience, is_answer }
-}
-
-// Only the claims call this, since they can't make a move for themselves.
-fn played(night: Night, move: Move) -> Night {
-  var after = copy night
-  _ = after.play(move)
-  after
 }

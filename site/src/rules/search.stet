@@ -82,6 +82,7 @@ fn letters_of(bay: Bay, chain: [Cell]) -> Text {
 // Every chain that spells these letters, with any that have a golden jellyfish first.
 pub fn chains_spelling(bay: Bay, letters: Str) -> List<Chain> {
   claim never panics
+  claim terminates
   claim every chain: Chain {
     result.has(chain) == (bay.has_chain(chain) and bay.letters_in(chain) == letters.bytes)
   }
@@ -126,19 +127,47 @@ spec fn is_lead(bay: Bay, chain: [Cell]) -> Bool {
   bay.has_chain(chain) and words.is_start_of_listed(bay.letters_in(chain))
 }
 
+spec fn begins_with_any(chain: [Cell], starts: [Chain]) -> Bool {
+  starts.any(start => chain.starts_with(start))
+}
+
 // These chains, and every lead that begins with one of them.
 fn leads_from(bay: Bay, starts: [Chain]) -> List<Chain> {
   proved require every chain in starts { bay.has_chain(chain) }
   claim every chain in result { bay.has_chain(chain) }
   claim every lead: Chain {
-    if is_lead(bay, lead) and starts.any(start => lead.starts_with(start)) { result.has(lead) }
+    if is_lead(bay, lead) and begins_with_any(lead, starts) { result.has(lead) }
   }
 
   cells = stuck_cells(bay)
   var found = List<Chain>(), chains = starts.list()
+  spec var rounds = 0
   while not chains.is_empty() {
+    invariant every chain in found { bay.has_chain(chain) }
+    invariant every chain in chains { bay.has_chain(chain) and chain.size >= rounds }
+
+    // Every lead that's still to be found begins with one of the chains.
+    invariant every lead: Chain {
+      if is_lead(bay, lead) and begins_with_any(lead, starts) {
+        found.has(lead) or begins_with_any(lead, chains)
+      }
+    }
+
+    decreases max(lane_count * lane_depth + 1 - rounds, 0)
+
+    proof grid.a_chain_fits_the_grid(chains[0])
+    longer = word_beginnings(bay, extensions(bay, chains, cells))
+    prove every lead: Chain {
+      if is_lead(bay, lead) and begins_with_any(lead, chains) {
+        chains.has(lead) or begins_with_any(lead, longer)
+      }
+    } by {
+      no_lead_is_dropped(bay, chains, longer, lead)
+    }
+
     found.extend(chains)
-    chains = word_beginnings(bay, extensions(bay, chains, cells))
+    chains = longer
+    spec rounds += 1
   }
 
   found
@@ -161,20 +190,59 @@ pub fn Survey.new(bay: Bay) -> Survey {
 pub fn Survey.words(self) -> List<Text> {
   claim every word: Text { result.has(word) == @bay.offers(word) }
 
-  whole_words(@bay, @leads).map(chain => letters_of(@bay, chain))
+  spellings(@bay, whole_words(@bay, @leads))
+}
+
+spec fn has_grown_into(bay: Bay, later: Bay) -> Bool {
+  every lane in 0..lane_count { later.piles[lane].starts_with(bay.piles[lane]) }
 }
 
 // The words that run through a jellyfish which has landed since the survey.
 pub fn Survey.words_brought(self, later: Bay) -> List<Text> {
-  proved require every lane in 0..lane_count { later.piles[lane].starts_with(@bay.piles[lane]) }
+  proved require has_grown_into(@bay, later)
   claim every word in result { later.offers(word) }
   claim every word: Text {
     if later.offers(word) and not @bay.offers(word) { result.has(word) }
   }
 
   landed = stuck_cells(later).filter(cell => not @bay.has_jelly(cell))
+  prove every chain: Chain {
+    if @bay.has_chain(chain) {
+      later.has_chain(chain) and later.letters_in(chain) == @bay.letters_in(chain)
+    }
+  } by {
+    chains_outlast_a_wave(@bay, later, chain)
+  }
+
   starts = word_beginnings(later, extensions(later, @leads, landed))
-  whole_words(later, leads_from(later, starts)).map(chain => letters_of(later, chain))
+  prove every word: Chain {
+    if later.can_lift(word) and not @bay.has_chain(word) { begins_with_any(word, starts) }
+  } by {
+    new_leads_grow_from_old(self, later, starts, word)
+  }
+
+  chains = whole_words(later, leads_from(later, starts))
+  prove every word: Chain {
+    if later.can_lift(word) and not @bay.has_chain(word) { chains.has(word) }
+  }
+
+  prove every word: Chain {
+    if later.can_lift(word) and @bay.has_chain(word) { @bay.can_lift(word) }
+  }
+
+  spellings(later, chains)
+}
+
+fn spellings(bay: Bay, chains: [Chain]) -> List<Text> {
+  proved require every chain in chains { bay.can_lift(chain) }
+  claim every word in result { bay.offers(word) }
+  claim every chain in chains {
+    every word: Text {
+      if word.bytes == bay.letters_in(chain) { result.has(word) }
+    }
+  }
+
+  chains.map(chain => letters_of(bay, chain))
 }
 
 fn word_beginnings(bay: Bay, chains: [Chain]) -> List<Chain> {
@@ -200,6 +268,7 @@ fn whole_words(bay: Bay, chains: [Chain]) -> List<Chain> {
 pub fn best_word(night: Night) -> Chain? {
   spec bay = night.bay
   claim never panics
+  claim terminates
 
   // A hint can always be lifted, and there's none only when no word can be.
   claim if result is some(best) { bay.can_lift(best) }

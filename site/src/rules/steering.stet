@@ -20,6 +20,8 @@ pub spec fn qualifies(bay: Bay, patience: Int, word: Str, pump: Lane) -> Bool {
 
 pub fn best_wish(bay: Bay, patience: Patience) -> Wish? {
   proved require every is_shut in bay.is_shut { not is_shut }
+  claim never panics
+  claim terminates
   claim if result is some(wish) { qualifies(bay, patience, wish.word, wish.pump) }
 
   // No word that qualifies is longer, or as long and earlier in the alphabet, and no lower-numbered
@@ -37,25 +39,37 @@ pub fn best_wish(bay: Bay, patience: Patience) -> Wish? {
 
   survey = Survey(bay)
   unsteered = survey.words() + survey.words_brought(after_wave(bay))
+  prove every word: Text {
+    unsteered.has(word) == (bay.offers(word) or after_wave(bay).offers(word))
+  }
+
   var wishes = List<Wish>()
   for pump in 0..lane_count {
+    invariant every wish in wishes { qualifies(bay, patience, wish.word, wish.pump) }
+    invariant every word: Text {
+      every tried in 0..pump {
+        if qualifies(bay, patience, word, tried) { wishes.has(Wish { word, pump: tried }) }
+      }
+    }
+
     steered = with_pump_shut(bay, pump)
     if dark_districts(steered) >= patience { continue }
-    for word in survey.words_brought(after_wave(steered)) {
-      if word.size >= shortest_call and not unsteered.has(word) { wishes.push(Wish { word, pump }) }
-    }
+    words = survey.words_brought(after_wave(steered))
+      .filter(word => word.size >= shortest_call and not unsteered.has(word))
+    prove every word: Text { words.has(word) == qualifies(bay, patience, word, pump) }
+    wishes.extend(words.map(word => Wish { word, pump }))
   }
 
   wishes.min_by(wish => (-wish.word.size, wish.word[..], wish.pump))
 }
 
-fn with_pump_shut(bay: Bay, pump: Lane) -> Bay {
+pub fn with_pump_shut(bay: Bay, pump: Lane) -> Bay {
   var steered = copy bay
   steered.switch_pump(pump)
   steered
 }
 
-fn after_wave(bay: Bay) -> Bay {
+pub fn after_wave(bay: Bay) -> Bay {
   var later = copy bay
   later.surge()
   later

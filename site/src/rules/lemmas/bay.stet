@@ -49,3 +49,23 @@ proof fn not_yet_lifted(bay: Bay, cells: [Cell], word: [Jelly], done: Int) {
     stuck_in_one_place(bay, cells[i].lane, cells[i].row, cells[done].lane, cells[done].row)
   }
 }
+
+// A jellyfish that's drifting is in no pile.
+pub proof fn drifting_is_not_stuck(bay: Bay) {
+  claim every jelly in bay.drifting {
+    every lane in 0..lane_count { not bay.piles[lane].has(jelly) }
+  }
+
+  prove every jelly in bay.drifting { bay.piles.sum(pile => copies(pile, jelly.id)) == 0 }
+}
+
+// Which words can be lifted depends only on the piles.
+pub proof fn same_piles_offer_the_same(bay: Bay, other: Bay, word: Str) {
+  require bay.piles == other.piles
+  claim bay.offers(word) == other.offers(word)
+
+  prove every cells: List<Cell> {
+    bay.letters_in(cells) == other.letters_in(cells)
+      and bay.can_lift(cells) == other.can_lift(cells)
+  }
+}
