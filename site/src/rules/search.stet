@@ -39,12 +39,6 @@ fn extensions(bay: Bay, chains: [Chain], cells: [Cell]) -> List<Chain> {
 
   var longer = List<Chain>()
   for i, chain in chains {
-    invariant every grown: Chain {
-      if grows_from(bay, grown, chains[..i]) and cells.has(grown[grown.size - 1]) {
-        longer.has(grown)
-      }
-    }
-
     for j, cell in cells {
       invariant every grown in longer { grows_from(bay, grown, chains) }
       invariant every grown: Chain {
@@ -143,7 +137,6 @@ fn leads_from(bay: Bay, starts: [Chain]) -> List<Chain> {
   var found = List<Chain>(), chains = starts.list()
   spec var rounds = 0
   while not chains.is_empty() {
-    invariant every chain in found { bay.has_chain(chain) }
     invariant every chain in chains { bay.has_chain(chain) and chain.size >= rounds }
 
     // Every lead that's still to be found begins with one of the chains.
@@ -206,14 +199,6 @@ pub fn Survey.words_brought(self, later: Bay) -> List<Text> {
   }
 
   landed = stuck_cells(later).filter(cell => not @bay.has_jelly(cell))
-  prove every chain: Chain {
-    if @bay.has_chain(chain) {
-      later.has_chain(chain) and later.letters_in(chain) == @bay.letters_in(chain)
-    }
-  } by {
-    chains_outlast_a_wave(@bay, later, chain)
-  }
-
   starts = word_beginnings(later, extensions(later, @leads, landed))
   prove every word: Chain {
     if later.can_lift(word) and not @bay.has_chain(word) { begins_with_any(word, starts) }
@@ -224,10 +209,6 @@ pub fn Survey.words_brought(self, later: Bay) -> List<Text> {
   chains = whole_words(later, leads_from(later, starts))
   prove every word: Chain {
     if later.can_lift(word) and not @bay.has_chain(word) { chains.has(word) }
-  }
-
-  prove every word: Chain {
-    if later.can_lift(word) and @bay.has_chain(word) { @bay.can_lift(word) }
   }
 
   spellings(later, chains)

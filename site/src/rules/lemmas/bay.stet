@@ -63,9 +63,4 @@ pub proof fn drifting_is_not_stuck(bay: Bay) {
 pub proof fn same_piles_offer_the_same(bay: Bay, other: Bay, word: Str) {
   require bay.piles == other.piles
   claim bay.offers(word) == other.offers(word)
-
-  prove every cells: List<Cell> {
-    bay.letters_in(cells) == other.letters_in(cells)
-      and bay.can_lift(cells) == other.can_lift(cells)
-  }
 }

@@ -20,8 +20,6 @@ proof fn one_more_link(bay: Bay, chain: [Cell], cell: Cell) {
 proof fn starts_of_leads(bay: Bay, lead: [Cell], size: Int) {
   require is_lead(bay, lead) and 0 <= size <= lead.size
   claim is_lead(bay, lead[..size])
-
-  starts_of_chains(bay, lead, size)
 }
 
 // Growing the chains by one, and dropping those that begin no word, loses no lead.
@@ -36,8 +34,6 @@ proof fn no_lead_is_dropped(bay: Bay, chains: [Chain], longer: [Chain], lead: Ch
   if chains.first_where(chain => lead.starts_with(chain)) is some(start)
       and start.size < lead.size {
     starts_of_leads(bay, lead, start.size + 1)
-    prove grows_from(bay, lead[..start.size + 1], chains)
-    prove longer.any(grown => grown == lead[..start.size + 1])
   }
 }
 
