@@ -73,7 +73,7 @@ so is that a move always ends, without a panic.
 - **Every jellyfish that has arrived is in exactly one place:** drifting, stuck or rescued. The
   three counts add up to the arrivals. After each wave but the night's last, the next in the deal
   arrives, and no move brings any other jellyfish.
-- **Gaps draw the swarm.** After a word or a wait, each jellyfish lands on the screen in whose share
+- **Gaps draw the swarm.** When a wave comes in, each jellyfish lands on the screen in whose share
   of the bay it's drifting, by the rule under "Choices" below. Of two running screens with room, the
   clearer takes from more of the bay. If the next jellyfish is heading for a screen, it still is once
   that screen alone is made clearer. A word raises the draw of each running screen that it's lifted
@@ -82,15 +82,26 @@ so is that a move always ends, without a panic.
   Every pump restarts after a wave, and patience changes just as it says above. The night ends
   exactly when patience or the waves run out.
 - **The score is as it says above,** and only words and the patience left at dawn add to it.
+- **Every call can be answered.** When it's made, shutting its pump and waiting brings its word, with
+  the call still open and the night still going. Waiting alone doesn't.
+- **The right word is called.** When a district's turn comes, it calls exactly if a word qualifies,
+  for the longest and then the first alphabetically, and the lowest pump that brings it is kept.
+- **A call pays once or costs once, never both.** Its 500 is paid only by the word that closes it as
+  answered, and its 2 patience is taken only by the third wave, which closes it as lapsed. A call
+  that's over never changes.
+- **Only an answer lifts a word without letting a wave in,** and it leaves the drifting jellyfish and
+  the pumps as they were.
 
-These are proved of the functions that the page asks. So is that the forecast and the search never
-panic, but not that the search ends.
+These are proved of the functions that the page asks. So is that the forecast and the search always
+end, without a panic.
 
 - **The forecast is what the move then does.** It gives each drifting jellyfish the pile that it
   joins, or none if it stays adrift, and gives the draws and the patience that follow. The move is
-  lifting the traced word, or waiting if there isn't one.
-- **The search misses nothing.** A hint is a word that can be lifted, no other scores more, and
-  there's none only when no word can be lifted. Typed letters find just the chains that spell them.
+  lifting the traced word, or waiting if there isn't one. That takes in a lapse, and for an answer it
+  gives no jellyfish a pile.
+- **The search misses nothing.** A hint is a word that can be lifted, no other scores more with an
+  answer's 500 counted, and there's none only when no word can be lifted. Typed letters find just the
+  chains that spell them.
 - **Taking back a letter undoes typing it.** A typed letter is added exactly when some chain spells
   the longer word, and is otherwise remembered as refused. Taking it back leaves the same letters
   traced as before, and the same refused ones.
@@ -102,19 +113,20 @@ panic, but not that the search ends.
 These are only tested:
 
 - **What goes in:** which words the list holds and how their forms are spelled, the deal and the
-  piles that it opens with, and the grid's size.
+  piles that it opens with, the grid's size, and which district calls after which wave.
 - **What passes the rules a move:** the pointer, the keys, the storm's clock, and saving and replaying
-  a night, in one tab or two. So is that every wave, whether the player or the clock lets it in,
-  does what the outlines and the gauge showed in that tab just before. That a traced chain stays on
-  stuck jellyfish is a `tested claim`.
+  a night, in one tab or two, with calls or from before them. So is that every wave and every answer,
+  whether it's the player's or the clock's, does what the outlines and the gauge showed in that tab
+  just before. That a traced chain stays on stuck jellyfish is a `tested claim`.
 - **Enter and Backspace:** how many Enters lift a word, and going back past more than one letter.
-- **What shows their answers:** the figures, the outlines and the drawing, including that cells which
-  touch are drawn touching.
+- **What shows their answers:** the figures, a call's notice and its place in the report, the
+  outlines and the drawing, including that cells which touch are drawn touching.
 - **The rest of the game:** when a hint is charged for, which scores are entered and their saving,
   the word that got away, and how hard each tide is.
 
-The scenery has only been looked at, and nobody has listened to the sounds. A saved night isn't
-trusted: its types are checked as it's read, and its moves go through `Night.play` again.
+The scenery has only been looked at, and nobody has listened to the sounds or to a screen reader. A
+saved night isn't trusted: its types are checked as it's read, and its moves go through `Night.play`
+again.
 
 ## Choices that the brief left open
 
@@ -128,8 +140,17 @@ trusted: its types are checked as it's read, and its moves go through `Night.pla
 - The word list was written by hand for this game, and has over 20,000 forms. It's tested against 960
   everyday words, but has few long ones, and will refuse some real ones. To add one, see
   site/src/words/words.stet. There is no Q.
-- A save holds only the tide, the seed and the moves, and is replayed through the rules. So a change
-  to the rules or the deal changes a night that's in progress.
+- A save holds only the tide, the seed, the moves and whether the night has calls, and is replayed
+  through the rules. So a change to the rules or the deal changes a night that's in progress, and so
+  can a new word, since it may be the one that's called.
+- A tab that's still running the page from before calls saves a night without them. If it moves in a
+  night that has calls, that night is replayed without any.
+- An answer or a lapse stays on show until the next wave. On a phone, a call's room above the picture
+  is kept all night, so that the piles don't move when one comes.
+- A call that's still open at a blackout costs nothing, and is reported as unanswered. The report and
+  the copied result don't mention calls if the night had none.
+- The one that got away is still a word that was never lifted. So a called word that's lifted after
+  its call has lapsed didn't get away.
 - A tab that has missed another's moves catches up at its next move, which is dropped. If that move
   was the storm's, the clock starts again. A browser has no lock on its storage, so of two moves
   within a few milliseconds, one may still be lost.
@@ -142,13 +163,13 @@ trusted: its types are checked as it's read, and its moves go through `Night.pla
 
 | In site/src/ | |
 |-|-|
-| rules/ | The game as plain values, with its claims. Start at bay.stet and night.stet. wave.stet says where a wave should land, for the claims alone. |
+| rules/ | The game as plain values, with its claims. Start at bay.stet and night.stet. steering.stet chooses a call's word. wave.stet says where a wave should land, for the claims alone. |
 | rules/lemmas/ | The longer steps of the proofs. |
 | words/ | The word lists, and the spelling rules that expand them when the page is built. |
 | state/ | The saved night, the chain that's being traced, the pointer, the keys and the sound. |
 | picture/ | Everything on the canvas. It reads the game, and never changes it. |
-| views/ | The canvas's element, the figures, the buttons and the dialogs. |
+| views/ | The canvas's element, the figures, the call, the buttons and the dialogs. |
 
 The page uses Stet's look, icons, dialogs, tooltips and shortcuts. It leaves out toasts, since its
 messages belong beside the word and a toast would cover the pumps on a phone. It also leaves out
-extra/data_table, since the words lifted are a short list with nothing to sort or filter.
+extra/data_table, since the words lifted and the calls are short lists with nothing to sort or filter.

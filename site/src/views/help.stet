@@ -19,7 +19,7 @@ pub view Help() {
         "Drag or tap through three or more touching jellyfish, using each once. Long words score far more, and gold doubles a word."
       </Point>
       <Point title="Gaps draw the swarm." icon={icons.waves}>
-        "Each word lets a wave in, and the water rushes to the clearest screens. Outlines show which pile each letter will join."
+        "An ordinary word lets a wave in, and the water rushes to the clearest screens. Outlines show which pile each letter will join."
       </Point>
       <Point title="Shut a pump to steer." icon={icons.fan}>
         "It stays shut for one wave. A shut screen draws no water, and nor does one that's blocked by six jellyfish."
