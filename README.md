@@ -37,6 +37,18 @@ whether it was accepted or refused. While a refused one remains, the first Enter
 the second lifts what's left of the word. Escape, a hint and a press on a jellyfish forget the
 refused letters.
 
+### Hints
+
+A hint traces the best-scoring word that keeps the lights on, with gold and an answer's 500 counted.
+
+- **It passes over any chain that would end in a blackout,** which is one for which the gauge reads 0.
+  So letters after the fourth, cleared screens, the pumps as they're set and a call that's about to
+  lapse all count. It looks no further ahead than that move, and you may still lift any word.
+- **If every word would end in a blackout,** it traces the best-scoring of them, and is charged for as
+  usual. Waiting would lose the night too, though starting a shut pump may still save it.
+- **Once it's paid for,** it's free to see again until the piles change. It's worked out afresh each
+  time, so it may be another word once a pump has been switched.
+
 ### The town's calls
 
 Just after waves 4, 8, 12, 16 and 20, the Fish Market, the Lighthouse, Mill Lane, the Hospital and
