@@ -1,9 +1,10 @@
 // Finds chains among the stuck jellyfish, for typed words, hints and calls. It only proposes them,
 // and Bay.lift decides.
 import ./bay { Bay }
+import ./forecast { Forecast }
 import ./grid { Cell, lane_count, lane_depth }
 import ./jelly { spelling }
-import ./night { Night, haul_of }
+import ./night { Move, Night, haul_of, played }
 import ../words/words
 
 part lemmas/search
@@ -246,6 +247,8 @@ fn whole_words(bay: Bay, chains: [Chain]) -> List<Chain> {
   chains.filter(chain => words.is_word(letters_of(bay, chain)))
 }
 
+// What a hint traces: the best-scoring word that keeps the lights on, or if none does, the
+// best-scoring of all.
 pub fn best_word(night: Night) -> Chain? {
   spec bay = night.bay
   claim never panics
@@ -254,10 +257,18 @@ pub fn best_word(night: Night) -> Chain? {
   // A hint can always be lifted, and there's none only when no word can be.
   claim if result is some(best) { bay.can_lift(best) }
   claim every chain: Chain {
-    if bay.can_lift(chain) {
-      result is some(best)
-        and night.haul_for(bay.jellies_at(best)).points
-          >= night.haul_for(bay.jellies_at(chain)).points
+    if bay.can_lift(chain) { result is not none }
+  }
+
+  // It ends in a blackout only if every word does. Any word that scores more ends in one, where the
+  // hint doesn't.
+  claim every chain: Chain {
+    if bay.can_lift(chain) and result is some(best) {
+      if ends_in_blackout(night, :lift(best)) == ends_in_blackout(night, :lift(chain)) {
+        night.haul_for(bay.jellies_at(best)).points >= night.haul_for(bay.jellies_at(chain)).points
+      } else {
+        ends_in_blackout(night, :lift(chain))
+      }
     }
   }
 
@@ -266,5 +277,11 @@ pub fn best_word(night: Night) -> Chain? {
     grid.a_chain_fits_the_grid(chain)
   }
 
-  chains.max_by(chain => night.haul_for(night.bay.jellies_at(chain)).points)
+  // A forecast plays a whole move, so they're only made as far down the ranking as is needed.
+  ranked = chains.sorted_by(chain => -night.haul_for(night.bay.jellies_at(chain)).points)
+  ranked.get(ranked.find_where(chain => Forecast(night, chain).patience > 0) else 0)
+}
+
+spec fn ends_in_blackout(night: Night, move: Move) -> Bool {
+  played(night, move).ending() == :blackout
 }

@@ -36,3 +36,14 @@ test "the best word counts an answer's 500, until the call lapses" {
   night = ground_called(script).replay()
   expect (best_word(night).map(chain => letters_of(night.bay, chain)) == "ground") == expected
 }
+
+// The golden TIDE scores 160. WATER scores 150, and wins back one patience. With two waves in all,
+// the hint is for the night's last move, where a blackout comes before dawn.
+test "the best word is passed over just when it would end in a blackout and another wouldn't" {
+  (pumps_shut, expected) = each((2, "tide"), (3, "water"), (4, "tide"))
+  var night = Night.resuming(bay_with(["water", "", "Tide"]), List.filled(each(2, 3), []))
+  for lane in 0..lane_count { expect night.play(:switch_pump(lane)) }
+  expect night.play(:wait) and night.patience == 3
+  for lane in 0..pumps_shut { expect night.play(:switch_pump(lane)) }
+  expect best_word(night).map(chain => letters_of(night.bay, chain)) == expected
+}
