@@ -1,0 +1,105 @@
+// What the page shows for a hint when the town is nearly out of patience.
+import json
+import test_tabs { BrowserTab, becomes_true, css }
+import ../playing { call_board, open_at, piles, readout, type_keys }
+import ../rules/sample_nights { after }
+import ../rules/shift { Shift }
+
+with test_tabs
+
+fn open_after_six_waits(start: Shift) -> BrowserTab { open_at(after(start, ". . . . . .")) }
+
+// The word that's traced, and the patience gauge.
+fn shown(tab: BrowserTab) -> Text { "{readout(tab)}, {tab.texts(css(".patience p")).join("")}" }
+
+fn ask_for_hint(tab: BrowserTab) -> Text {
+  tab.press("?")
+  shown(tab)
+}
+
+// The waves that are left, the patience and the score.
+fn figures(tab: BrowserTab) -> List<Text> {
+  tab.texts(css(".night span, .patience strong, .score p"))
+}
+
+test "with patience to spare, a hint is the word with the most points" {
+  tab = open_at(Shift(:neap, 20270301))
+  tab.click("Hint, 3 left")
+  expect readout(tab) == "TANSIES +700"
+}
+
+test "a hint passes over a word that would lose the night" {
+  tab = open_after_six_waits(Shift(:neap, 105))
+  expect ask_for_hint(tab) == "TEENIER +350, 2 → 1"
+  tab.click("Lift")
+  expect figures(tab) == ["17 waves left", "1", "350"]
+}
+
+test "the word that a hint passed over can still be lifted" {
+  tab = open_after_six_waits(Shift(:neap, 105))
+  tab.press("?")
+  tab.press("escape")
+  type_keys(tab, "dungeon")
+  expect shown(tab) == "DUNGEON +700, 2 → 0"
+  tab.press("enter")
+  expect readout(tab) == "Blackout at 00:20." and figures(tab) == ["17 waves left", "0", "700"]
+}
+
+test "a hint counts a call that's about to lapse" {
+  tab = open_after_six_waits(Shift(:neap, 14))
+  expect call_board(tab)[0].contains("PATCH") and call_board(tab)[1].starts_with("Lapses in 1 wave")
+  type_keys(tab, "opposes")
+  expect shown(tab) == "OPPOSES +700, 3 → 0"
+  expect ask_for_hint(tab) == "SECANTS +350, 3 → 1"
+}
+
+test "a hint keeps the lights on in a night from before there were calls" {
+  tab = open_after_six_waits(Shift { tide: :neap, seed: 14 })
+  expect ask_for_hint(tab) is "CANTEENS +480, 3 → 1" | "PLAINEST +480, 3 → 1"
+}
+
+test "a hint judges each of a word's chains by itself" {
+  tab = open_after_six_waits(Shift(:neap, 38))
+  type_keys(tab, "deduces")
+  tab.press("right")
+  expect shown(tab) == "DEDUCES +700, 3 → 0"
+  expect ask_for_hint(tab) == "DEDUCES +350, 3 → 1"
+  tab.press("enter")
+  expect figures(tab) == ["17 waves left", "1", "350"]
+  saved = json.decode<Shift>(tab.stored(:local, "shift") else panic("the night wasn't saved"))
+  expect saved.moves.last() is some(:lift(chain)) and chain.last()?.lane == 0
+}
+
+test "a hint that's paid for follows the pumps, and moves nothing" {
+  set_time_limit(2m)
+  tab = open_after_six_waits(Shift(:spring, 56))
+  before = piles(tab)
+  expect ask_for_hint(tab) == "TINKLED +700, 6 → 1" and tab.is_visible("Hint, 2 left")
+  tab.click("Shut pump 7")
+  expect ask_for_hint(tab) == "SHEARERS +480, 6 → 1"
+  expect tab.count(css("[aria-pressed=true]")) == 1
+    and tab.attribute("Shut pump 7", "aria-pressed") == "true"
+  tab.click("Shut pump 7")
+  expect ask_for_hint(tab) == "TINKLED +700, 6 → 1" and tab.is_visible("Hint, 2 left")
+  expect tab.count(css("[aria-pressed=true]")) == 0 and piles(tab) == before
+}
+
+test "a storm's clock lifts the hinted answer, and not the word that scores more" {
+  set_time_limit(2m)
+  tab = open_after_six_waits(Shift(:storm, 57))
+  type_keys(tab, "decibel")
+  expect shown(tab) == "DECIBEL +700, 3 → 0"
+  expect ask_for_hint(tab) == "REEDS +650, 3 → 4"
+  expect becomes_true(16s, () => readout(tab) != "REEDS +650")
+  expect figures(tab) == ["18 waves left", "4", "650"]
+  expect call_board(tab)[1] == "The call is answered, and no wave came in."
+}
+
+test "when every word would lose the night, a hint is the best, until starting pumps saves one" {
+  set_time_limit(2m)
+  tab = open_after_six_waits(Shift(:neap, 105))
+  type_keys(tab, "123456789")
+  expect ask_for_hint(tab) == "DUNGEON +700, 2 → 0" and tab.is_visible("Hint, 2 left")
+  type_keys(tab, "123456789")
+  expect ask_for_hint(tab) == "TEENIER +350, 2 → 1" and tab.is_visible("Hint, 2 left")
+}
