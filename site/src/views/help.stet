@@ -3,7 +3,7 @@ import icons { Icon }
 import widgets/dialog { Dialog }
 import widgets/shortcuts
 import ../rules/call { answer_bonus, lapse_cost, waves_to_answer }
-import ../rules/night { full_patience, points_for_patience }
+import ../rules/night { full_patience, hints_a_night, points_for_patience }
 import ../rules/swarm { wave_count }
 import ../state/keys
 import ../state/sheets
@@ -31,6 +31,10 @@ pub view Help() {
       <Point title="Answer the town's calls." icon={icons.megaphone}>
         "Every fourth wave, a district may call for a word that's one shut pump and one wait away. "
         "Lifting it scores {answer_bonus} more, and lets no wave in. After {waves_to_answer} waves the call lapses, and costs {lapse_cost} patience."
+      </Point>
+      <Point title="Ask for a hint." icon={icons.lightbulb}>
+        "You have {hints_a_night} a night. A hint traces the best-scoring word that keeps the lights on for this move, with the pumps as they're set. "
+        "If no word does, it traces the best of all, and the gauge reads 0."
       </Point>
       <Point title="A storm won't wait." icon={icons.cloud_lightning}>
         "When its clock runs out, it lifts the word that you've traced. With no word, the wave just comes in."

@@ -29,3 +29,10 @@ test "the help explains calls" {
     "Lifting it scores 500 more, and lets no wave in. After 3 waves the call lapses, and costs 2 patience.",
   )
 }
+
+test "the help says what a hint shows" {
+  tab = open_game()
+  tab.click("How to play")
+  expect tab.has_text(role(:dialog), "the best-scoring word that keeps the lights on")
+  expect tab.has_text(role(:dialog), "If no word does, it traces the best of all")
+}
