@@ -260,15 +260,18 @@ pub fn best_word(night: Night) -> Chain? {
     if bay.can_lift(chain) { result is not none }
   }
 
-  // It ends in a blackout only if every word does. Any word that scores more ends in one, where the
-  // hint doesn't.
+  // It keeps the lights on if any word does.
   claim every chain: Chain {
-    if bay.can_lift(chain) and result is some(best) {
-      if ends_in_blackout(night, :lift(best)) == ends_in_blackout(night, :lift(chain)) {
-        night.haul_for(bay.jellies_at(best)).points >= night.haul_for(bay.jellies_at(chain)).points
-      } else {
-        ends_in_blackout(night, :lift(chain))
-      }
+    if bay.can_lift(chain) and keeps_lights_on(night, chain) {
+      result is some(best) and keeps_lights_on(night, best)
+    }
+  }
+
+  // A word scores more than the hint only if it ends in a blackout, and the hint doesn't.
+  claim every chain: Chain {
+    if bay.can_lift(chain) and result is some(best) and bay.can_lift(best) {
+      night.haul_for(bay.jellies_at(best)).points >= night.haul_for(bay.jellies_at(chain)).points
+        or (keeps_lights_on(night, best) and not keeps_lights_on(night, chain))
     }
   }
 
@@ -279,9 +282,46 @@ pub fn best_word(night: Night) -> Chain? {
 
   // A forecast plays a whole move, so they're only made as far down the ranking as is needed.
   ranked = chains.sorted_by(chain => -night.haul_for(night.bay.jellies_at(chain)).points)
-  ranked.get(ranked.find_where(chain => Forecast(night, chain).patience > 0) else 0)
+  prove every chain in ranked { bay.can_lift(chain) }
+  prove every chain: Chain {
+    if bay.can_lift(chain) { ranked.has(chain) }
+  }
+
+  for i, chain in ranked {
+    invariant every passed in ranked[..i] { not keeps_lights_on(night, passed) }
+
+    if Forecast(night, chain).patience > 0 { return chain }
+  }
+
+  ranked.first()
 }
 
-spec fn ends_in_blackout(night: Night, move: Move) -> Bool {
-  played(night, move).ending() == :blackout
+// Whether the gauge reads more than 0 while the chain is traced.
+spec fn keeps_lights_on(night: Night, chain: Chain) -> Bool {
+  opaque
+
+  Forecast(night, chain).patience > 0
+}
+
+// Whoever follows a hint never loses a night that another word, or waiting, would have kept going.
+pub proof fn a_hint_never_throws_the_night_away(night: Night, hint: Chain, other: Chain) {
+  spec hinted = played(night, :lift(hint))
+  spec lifted = played(night, :lift(other))
+  spec waited = played(night, :wait)
+
+  require best_word(night) == hint
+
+  // A forecast is proved to end without a panic, so this only rules out running out of memory.
+  require Forecast(night, hint) returns _ and Forecast(night, other) returns _
+
+  claim if night.bay.can_lift(other) and lifted.ending() != :blackout {
+    hinted.ending() != :blackout
+  }
+
+  claim if waited.ending() != :blackout { hinted.ending() != :blackout }
+
+  prove night.bay.can_lift(hint)
+  the_gauge_foretells_a_blackout(night, hint)
+  if night.bay.can_lift(other) { the_gauge_foretells_a_blackout(night, other) }
+  a_word_costs_no_more_than_waiting(night, hint)
 }
