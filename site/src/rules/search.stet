@@ -320,7 +320,6 @@ pub proof fn a_hint_never_throws_the_night_away(night: Night, hint: Chain, other
 
   claim if waited.ending() != :blackout { hinted.ending() != :blackout }
 
-  prove night.bay.can_lift(hint)
   the_gauge_foretells_a_blackout(night, hint)
   if night.bay.can_lift(other) { the_gauge_foretells_a_blackout(night, other) }
   a_word_costs_no_more_than_waiting(night, hint)
