@@ -29,3 +29,11 @@ li p {
 strong {
   color: var(--lamp);
 }
+
+/* The points are taller than most windows, and mustn't push the way back out of sight. */
+footer {
+  position: sticky;
+  bottom: 0;
+  background: var(--popover);
+  box-shadow: 0 16px 0 24px var(--popover);
+}

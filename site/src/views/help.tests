@@ -36,3 +36,12 @@ test "the help says what a hint shows" {
   expect tab.has_text(role(:dialog), "the best-scoring word that keeps the lights on")
   expect tab.has_text(role(:dialog), "If no word does, it traces the best of all")
 }
+
+test "the way back is in sight without scrolling" {
+  (width, height) = each((1280, 800), (390, 600))
+  tab = open_game()
+  tab.resize(width, height)
+  tab.click("How to play")
+  (button, dialog) = (tab.bounding_box("Back to the bay"), tab.bounding_box(role(:dialog)))
+  expect button.y + button.height <= dialog.y + dialog.height
+}
