@@ -103,6 +103,7 @@ so is that a move always ends, without a panic.
   that's over never changes.
 - **Only an answer lifts a word without letting a wave in,** and it leaves the drifting jellyfish and
   the pumps as they were.
+- **Paying for a hint** takes one of those left, moves no jellyfish and switches no pump.
 
 These are proved of the functions that the page asks. So is that the forecast and the search always
 end, without a panic.
@@ -111,9 +112,11 @@ end, without a panic.
   joins, or none if it stays adrift, and gives the draws and the patience that follow. The move is
   lifting the traced word, or waiting if there isn't one. That takes in a lapse, and for an answer it
   gives no jellyfish a pile.
-- **The search misses nothing.** A hint is a word that can be lifted, no other scores more with an
-  answer's 500 counted, and there's none only when no word can be lifted. Typed letters find just the
-  chains that spell them.
+- **The search misses nothing.** A hint is a word that can be lifted, and there's none only when no
+  word can be. Typed letters find just the chains that spell them.
+- **A hint keeps the lights on if any word does,** and no word that keeps them on scores more, with an
+  answer's 500 counted. If none does, no word at all scores more. Lifting the hint never ends in a
+  blackout that another word, or waiting, would have avoided on that move with the same pumps.
 - **Taking back a letter undoes typing it.** A typed letter is added exactly when some chain spells
   the longer word, and is otherwise remembered as refused. Taking it back leaves the same letters
   traced as before, and the same refused ones.
@@ -133,8 +136,9 @@ These are only tested:
 - **Enter and Backspace:** how many Enters lift a word, and going back past more than one letter.
 - **What shows their answers:** the figures, a call's notice and its place in the report, the
   outlines and the drawing, including that cells which touch are drawn touching.
-- **The rest of the game:** when a hint is charged for, which scores are entered and their saving,
-  the word that got away, and how hard each tide is.
+- **The rest of the game:** when a hint is charged for, that asking for one makes no other move, which
+  of two equal words it traces, which scores are entered and their saving, the word that got away, and
+  how hard each tide is.
 
 The scenery has only been looked at, and nobody has listened to the sounds or to a screen reader. A
 saved night isn't trusted: its types are checked as it's read, and its moves go through `Night.play`
@@ -163,6 +167,8 @@ again.
   the copied result don't mention calls if the night had none.
 - The one that got away is still a word that was never lifted. So a called word that's lifted after
   its call has lapsed didn't get away.
+- A hint that's already traced stays as it is when a pump is switched, like any other chain. The gauge
+  shows if it would now end in a blackout, and asking again is free.
 - A tab that has missed another's moves catches up at its next move, which is dropped. If that move
   was the storm's, the clock starts again. A browser has no lock on its storage, so of two moves
   within a few milliseconds, one may still be lost.
