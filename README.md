@@ -87,17 +87,17 @@ so is that a move always ends, without a panic.
   arrives, and no move brings any other jellyfish.
 - **Gaps draw the swarm.** When a wave comes in, each jellyfish lands on the screen in whose share
   of the bay it's drifting, by the rule under "Choices" below. Of two running screens with room, the
-  clearer takes from more of the bay. If the next jellyfish is heading for a screen, it still is once
-  that screen alone is made clearer. A word raises the draw of each running screen that it's lifted
-  from, and changes no other's.
+  clearer takes from more of the bay. A word makes each running screen that it's lifted from draw
+  harder, and no other. Clearing just one screen never turns the next jellyfish away from it, but a
+  word that clears several may.
 - **A pump is shut only briefly, and at a price.** A switch works that pump and does nothing else.
   Every pump restarts after a wave, and patience changes just as it says above. The night ends
   exactly when patience or the waves run out.
 - **The score is as it says above,** and only words and the patience left at dawn add to it.
-- **Every call can be answered.** When it's made, shutting its pump and waiting brings its word, with
-  the call still open and the night still going. Waiting alone doesn't.
-- **The right word is called.** When a district's turn comes, it calls exactly if a word qualifies,
-  for the longest and then the first alphabetically, and the lowest pump that brings it is kept.
+- **Every call can be answered, if you steer for it at once.** Shutting the right pump and waiting
+  then brings its word, with the call still open and the night still going. Waiting alone doesn't.
+- **The right word is called,** by the rule under "The town's calls". A district passes its turn only
+  if no word fits that rule, and a call records the lowest-numbered pump that brings its word.
 - **A call pays once or costs once, never both.** Its 500 is paid only by the word that closes it as
   answered, and its 2 patience is taken only by the third wave, which closes it as lapsed. A call
   that's over never changes.
@@ -105,23 +105,25 @@ so is that a move always ends, without a panic.
   the pumps as they were.
 - **Paying for a hint** takes one of those left, moves no jellyfish and switches no pump.
 
-These are proved of the functions that the page asks. So is that the forecast and the search always
-end, without a panic.
+These are proved of the functions that work out what the page shows. So is that the forecast and the
+search for words always end, without a panic.
 
-- **The forecast is what the move then does.** It gives each drifting jellyfish the pile that it
-  joins, or none if it stays adrift, and gives the draws and the patience that follow. The move is
-  lifting the traced word, or waiting if there isn't one. That takes in a lapse, and for an answer it
-  gives no jellyfish a pile.
+- **The forecast behind the outlines and the gauge is right** about lifting the traced word, or about
+  waiting if there isn't one. It gives the pile that each drifting jellyfish will join, how hard each
+  screen will draw, and the patience that will be left, counting a lapse. A jellyfish gets no pile if
+  it will stay adrift, as they all do after an answer.
 - **The search misses nothing.** A hint is a word that can be lifted, and there's none only when no
   word can be. Typed letters find just the chains that spell them.
 - **A hint keeps the lights on if any word does,** and no word that keeps them on scores more, with an
   answer's 500 counted. If none does, no word at all scores more. Lifting the hint never ends in a
-  blackout that another word, or waiting, would have avoided on that move with the same pumps.
-- **Taking back a letter undoes typing it.** A typed letter is added exactly when some chain spells
-  the longer word, and is otherwise remembered as refused. Taking it back leaves the same letters
-  traced as before, and the same refused ones.
-- **Entering a score never lowers a best score,** and changes one only to that score.
-- **A pump's signal is "shut" exactly when it is,** and "running" exactly when it draws water.
+  blackout that another word, or waiting, would have avoided. All this is for that one move, with the
+  pumps as they were when you asked.
+- **Taking back a letter restores the spelling.** A typed letter is added exactly when some chain
+  spells the longer word, and is otherwise remembered as refused. Taking it back leaves the same
+  letters traced as before, and the same refused ones. They may now be on other jellyfish, so the
+  word's score and the gauge can differ.
+- **A best score never goes down** when a night's score is recorded, and rises only to that score.
+- **A pump is marked as shut exactly when it's shut,** and as running exactly when it draws water.
 
 ### Where the proofs stop
 
@@ -132,9 +134,10 @@ These are only tested:
 - **What passes the rules a move:** the pointer, the keys, the storm's clock, and saving and replaying
   a night, in one tab or two, with calls or from before them. So is that every wave and every answer,
   whether it's the player's or the clock's, does what the outlines and the gauge showed in that tab
-  just before. That a traced chain stays on stuck jellyfish is a `tested claim`.
-- **Enter and Backspace:** how many Enters lift a word, and going back past more than one letter.
-- **What shows their answers:** the figures, a call's notice and its place in the report, the
+  just before, and that a traced chain is never left on an empty place.
+- **Typing:** which chain is traced when several spell the word, how many Enters lift it, and going
+  back past more than one letter.
+- **Putting it on the screen:** the figures, a call's notice and its place in the report, the
   outlines and the drawing, including that cells which touch are drawn touching.
 - **The rest of the game:** when a hint is charged for, that asking for one makes no other move, which
   of two equal words it traces, which scores are entered and their saving, the word that got away, and
