@@ -16,7 +16,8 @@ It's written in Stet, whose pages are experimental. This one has only been tried
 - **Each word lets a wave in,** unless it answers a call, and so does "Let it in". The water rushes
   to the clearest screens, so the gap that you open is where the next pile grows. Outlines show which
   pile each letter will join, and they move as you trace. With a word traced, "Let it in" first lets
-  that go, so that you see what waiting will do.
+  that go, so that you see what waiting will do. A click or tap on it does nothing within half a second
+  of the last one that counted, so a double click is a single one. Keys always count.
 - **Tap a pump** to shut it for one wave, and steer a letter elsewhere. Six jellyfish block a screen.
 - **Each shut or blocked screen darkens a district,** and costs one of the town's 12 patience a wave.
   At none, the night ends in a blackout. Each letter after a word's fourth wins one back, and what's

@@ -1,4 +1,4 @@
-import test_tabs { BrowserTab }
+import test_tabs { BrowserTab, wait }
 import ../playing { expect_no_surprise, open_game, type_keys }
 
 with test_tabs
@@ -7,7 +7,10 @@ type Control = wait_button | down_key | lift_button | enter_key
 
 fn work(tab: BrowserTab, control: Control) {
   match control {
-    :wait_button => tab.click("Let it in")
+    :wait_button => {
+      wait(600ms)
+      tab.click("Let it in")
+    }
     :down_key => tab.press("down")
     :lift_button => if tab.is_enabled("Lift") { tab.click("Lift") }
     :enter_key => tab.press("enter")

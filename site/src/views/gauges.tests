@@ -68,6 +68,7 @@ test "a wave that no screen drew is still counted as drifting" {
   type_keys(tab, "123456789")
   tab.click("Let it in")
   expect ledger(tab) == "42 arrived, 6 drifting, 36 stuck, 0 rescued"
+  wait(1s)
   tab.click("Let it in")
   expect ledger(tab) == "45 arrived, 3 drifting, 42 stuck, 0 rescued"
 }
@@ -78,6 +79,7 @@ test "letting the wave in past a traced word can't spring a blackout" {
   tab.click("Let it in")
   type_keys(tab, "123456oasis")
   expect gauges(tab)[1] == "6 → 1"
+  wait(1s)
   tab.click("Let it in")
   expect gauges(tab)[..2] == ["22:20 23 waves left", "6 → 0"]
 }

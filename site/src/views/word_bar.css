@@ -26,6 +26,11 @@ button {
   min-width: 7rem;
 }
 
+/* A double tap mustn't zoom the page. */
+.wait {
+  touch-action: manipulation;
+}
+
 @media (max-width: 700px), (max-height: 539px) {
   .word-bar {
     gap: 5px;

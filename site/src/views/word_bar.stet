@@ -7,12 +7,16 @@ import ../state/sheets
 import ../state/storm
 import ./readout { Readout }
 
+const double_click_ms = 500.0
+
 pub view WordBar() {
   if game.is_over { <Aftermath/> } else { <Controls/> }
 }
 
+// If a double click's first half ends the night, its second lands here. Stet drops that click, and
+// this keeps it from taking the focus or selecting the headline.
 view Aftermath() {
-  <div class="word-bar">
+  <div class="word-bar" on.mousedown={if event.click_count > 1 { event.prevent_default() }}>
     <button on.click={sheets.open(:report)}><Icon name={icons.clipboard_list}/>"Report"</button>
     <Readout/>
     <button class="primary" on.click={sheets.open(:new_night)}>
@@ -22,6 +26,17 @@ view Aftermath() {
 }
 
 view Controls() {
+  // When the last click or tap on "Let it in" that counted was made.
+  var counted_at: F64? = none
+
+  // This goes by when the click was made, since a wave that brings a call can keep the page busy.
+  fn click_to_wait(time_stamp: F64) {
+    keys.focus_bay()
+    if @counted_at is some(earlier) and time_stamp - earlier <= double_click_ms { return }
+    @counted_at = time_stamp
+    selection.let_wave_in()
+  }
+
   <div class="word-bar">
     if storm.countdown is some(countdown) {
       <div class="fuse" style.width="{100.0 * countdown.fraction}%"></div>
@@ -41,8 +56,11 @@ view Controls() {
       class="wait"
       aria-label="Let it in"
       on.click={
-        selection.let_wave_in()
-        if event.click_count > 0 { keys.focus_bay() }
+        if event.click_count > 0 {
+          click_to_wait(event.time_stamp)
+        } else {
+          selection.let_wave_in()
+        }
       }
     >
       <Icon name={icons.waves}/>
