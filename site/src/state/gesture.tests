@@ -1,5 +1,8 @@
-import test_tabs { wait }
-import ../playing { canvas, drag, face, hold, open_game, painted, pixel_of, point_to, readout, tap }
+import test_tabs { BrowserTab, wait }
+import ../playing {
+  canvas, drag, face, hold, open_at, open_game, painted, pixel_of, point_to, readout, tap,
+}
+import ../rules/shift { Shift }
 
 with test_tabs
 
@@ -86,4 +89,29 @@ test "a second finger is ignored, and an interrupted touch lifts nothing" {
   expect readout(tab) == "FACE +80"
   tab.cancel_touch()
   expect readout(tab) == invitation
+}
+
+const stealer: List<(Int, Int)> = [(7, 3), (6, 3), (7, 2), (8, 2), (7, 1), (6, 1), (5, 0)]
+const tile: List<(Int, Int)> = [(6, 3), (6, 2), (7, 1), (7, 2)]
+const roiled: List<(Int, Int)> = [(5, 0), (5, 1), (6, 2), (7, 1), (6, 1), (7, 0)]
+
+fn open_with_hint() -> BrowserTab {
+  tab = open_at(Shift(:neap, 20270109))
+  tab.press("?")
+  expect readout(tab) == "STEALER +700"
+  tab
+}
+
+test "a drag that begins on a hint lifts just what was dragged" {
+  tab = open_with_hint()
+  (places, news) = each((tile, "TILE lifted for 160."), (roiled, "ROILED lifted for 240."))
+  drag(tab, places)
+  expect readout(tab) == news
+}
+
+test "a tap on a hint begins a new chain, unless it's on the last jellyfish, which lifts it" {
+  tab = open_with_hint()
+  (place, shown) = each((stealer[1], "T"), (stealer[6], "STEALER lifted for 700."))
+  tap(tab, [place])
+  expect readout(tab) == shown
 }
