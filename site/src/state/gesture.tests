@@ -1,7 +1,10 @@
+import json
+import random
 import test_tabs { BrowserTab, wait }
 import ../playing {
   canvas, drag, face, hold, open_at, open_game, painted, pixel_of, point_to, readout, tap,
 }
+import ../rules/search
 import ../rules/shift { Shift }
 
 with test_tabs
@@ -95,14 +98,17 @@ const stealer: List<(Int, Int)> = [(7, 3), (6, 3), (7, 2), (8, 2), (7, 1), (6, 1
 const tile: List<(Int, Int)> = [(6, 3), (6, 2), (7, 1), (7, 2)]
 const roiled: List<(Int, Int)> = [(5, 0), (5, 1), (6, 2), (7, 1), (6, 1), (7, 0)]
 
+const stealer_night = Shift(:neap, 20270109)
+
 fn open_with_hint() -> BrowserTab {
-  tab = open_at(Shift(:neap, 20270109))
+  tab = open_at(stealer_night)
   tab.press("?")
   expect readout(tab) == "STEALER +700"
   tab
 }
 
 test "a drag that begins on a hint lifts just what was dragged" {
+  set_time_limit(2m)
   tab = open_with_hint()
   (places, news) = each((tile, "TILE lifted for 160."), (roiled, "ROILED lifted for 240."))
   drag(tab, places)
@@ -110,8 +116,114 @@ test "a drag that begins on a hint lifts just what was dragged" {
 }
 
 test "a tap on a hint begins a new chain, unless it's on the last jellyfish, which lifts it" {
+  set_time_limit(2m)
   tab = open_with_hint()
   (place, shown) = each((stealer[1], "T"), (stealer[6], "STEALER lifted for 700."))
   tap(tab, [place])
   expect readout(tab) == shown
+}
+
+fn begin_again(tab: BrowserTab, keys: Str) {
+  tab.store(:local, "shift", json.encode(stealer_night))
+  tab.press("escape")
+  for key in keys.words() { tab.press(key) }
+}
+
+// Every jellyfish that has been lifted.
+fn lifted(tab: BrowserTab) -> List<(Int, Int)> {
+  saved = json.decode<Shift>(tab.stored(:local, "shift") else panic("the night wasn't saved"))
+  saved.moves.flat_map(move => match move {
+    :lift(cells) => cells.map(cell => (Int(cell.lane), Int(cell.row)))
+    else => []
+  })
+}
+
+// A word from each jellyfish that begins one, and some drags that spell none.
+fn drags_to_try() -> List<List<(Int, Int)>> {
+  bay = stealer_night.replay().bay
+  words = search.every_word(bay)
+  var rng = random.new(1)
+  spelled = search.stuck_cells(bay)
+    .filter(cell => cell.lane >= 4)
+    .flat_map(cell => rng.sample(words.filter(word => word[0] == cell), 1))
+    .map(word => word.map(cell => (Int(cell.lane), Int(cell.row))))
+
+  last = stealer[6]
+  screen = (5, -1)
+  open_water = (5, 5)
+  unspelled: List<List<(Int, Int)>> = [
+    stealer.reversed(),
+    [last, screen],
+    [last, screen, last],
+    [last, (4, 0), last],
+    [stealer[1], open_water],
+    [(6, 0)],
+  ]
+
+  spelled + [stealer] + unspelled
+}
+
+// None of these keys changes the hint's chain.
+test "a drag does just the same with a hint traced as with nothing" {
+  set_time_limit(4m)
+  afterward = ["", "z", "z backspace", "1 1"]
+  tab = open_with_hint()
+  for i, places in drags_to_try() {
+    outcomes = ["", "? {afterward[i % afterward.size]}"].map(keys => {
+      begin_again(tab, keys)
+      drag(tab, places)
+      (readout(tab), lifted(tab))
+    })
+
+    expect (places, outcomes[1]) == (places, outcomes[0])
+  }
+}
+
+test "whatever key is pressed during a drag, a hint gets no other jellyfish lifted" {
+  set_time_limit(4m)
+  tab = open_with_hint()
+  for (before, key) in [("?", "?"), ("?", "s"), ("?", "right"), ("?", "backspace"), ("", "?")] {
+    for places in [tile, roiled] {
+      for pause in [1, places.size] {
+        begin_again(tab, before)
+        hold(tab, places[..pause])
+        tab.press(key)
+        for place in places[pause..] { point_to(tab, place) }
+        tab.pointer_up()
+        strays = lifted(tab).filter(place => not places.has(place))
+        expect (key, places, pause, strays) == (key, places, pause, [])
+      }
+    }
+  }
+}
+
+test "a pump can be switched in the middle of a drag that began on a hint" {
+  set_time_limit(2m)
+  tab = open_with_hint()
+  pause = each(1, 3)
+  hold(tab, roiled[..pause])
+  tab.press("1")
+  for place in roiled[pause..] { point_to(tab, place) }
+  tab.pointer_up()
+  expect lifted(tab) == roiled
+}
+
+test "a hint that the player has changed, or traced for themselves, is cut back or continued" {
+  set_time_limit(2m)
+  tab = open_with_hint()
+  for keys in ["? backspace", "? backspace r", "? escape s t e a l e r"] {
+    begin_again(tab, keys)
+    drag(tab, tile)
+    expect (keys, readout(tab)) == (keys, "STILE lifted for 300.")
+  }
+}
+
+test "an unsteady tap on a hint's last jellyfish still lifts it" {
+  tab = open_with_hint()
+  pixel = pixel_of(tab, stealer[6])
+  tab.finger_down(canvas(), pixel.x, pixel.y)
+  tab.finger_move(canvas(), pixel.x + 5.0, pixel.y - 5.0)
+  expect readout(tab) == "STEALER +700"
+  tab.finger_up()
+  expect readout(tab) == "STEALER lifted for 700."
 }
