@@ -49,6 +49,9 @@ A hint traces the best-scoring word that keeps the lights on, with gold and an a
   usual. Waiting would lose the night too, though starting a shut pump may still save it.
 - **Once it's paid for,** it's free to see again until the piles change. It's worked out afresh each
   time, so it may be another word once a pump has been switched.
+- **Pressing any jellyfish begins a new chain there,** while the hint is as it was given. Only a tap
+  on its last jellyfish lifts it. A chain that you've made or changed yourself is cut back by a press
+  on it, and continued by one beside its end.
 
 ### The town's calls
 
@@ -173,6 +176,10 @@ again.
   its call has lapsed didn't get away.
 - A hint that's already traced stays as it is when a pump is switched, like any other chain. The gauge
   shows if it would now end in a blackout, and asking again is free.
+- A hint that's changed and then changed back is your own chain. A refused letter or a pump's switch
+  doesn't change it. A press on its last jellyfish is a tap until the pointer leaves that jellyfish.
+- A drag is over, and lifts nothing, if a hint replaces its chain. So is one that began on a hint, if
+  a key changes its chain.
 - A tab that has missed another's moves catches up at its next move, which is dropped. If that move
   was the storm's, the clock starts again. A browser has no lock on its storage, so of two moves
   within a few milliseconds, one may still be lost.

@@ -8,22 +8,33 @@ import ./search { Chain }
 data Slip { place: Size, is_pointed_out: Bool = false }
 
 // The slips are in the order in which they were typed.
-pub type Trace { pub readonly cells: List<Cell>, slips: List<Slip> = [] }
+pub type Trace {
+  pub readonly cells: List<Cell>,
+  pub readonly is_hint: Bool = false,
+  slips: List<Slip> = [],
+}
   claim is_unbroken(@cells) and has_no_repeats(@cells)
   claim every slip in @slips { slip.place <= @cells.size }
+  // A chain is a hint only until the player changes it.
+  claim every method {
+    if @is_hint { old @is_hint and @cells == old @cells }
+  }
 
 pub fn Trace.new() -> Trace { Trace { cells: [] } }
 
-pub fn Trace.of(cells: [Cell]) -> Trace? {
-  if grid.is_chain(cells) { Trace { cells } } else { none }
+pub fn Trace.of(cells: [Cell], is_hint: Bool = false) -> Trace? {
+  if grid.is_chain(cells) { Trace { cells, is_hint } } else { none }
 }
 
 // Pressing a jellyfish goes back to it if it's in the chain, adds it if it's within reach, and
-// otherwise begins a new chain there.
+// otherwise begins a new chain there. On a hint, it always begins a new one.
 pub fn Trace.press(edit self, cell: Cell) {
   claim @cells.last() == cell and @slips.is_empty()
+  claim if old @is_hint { @cells == [cell] }
 
   @slips = []
+  if @is_hint { @cells = [] }
+  @is_hint = false
   if @cells.find(cell) is some(place) {
     @cells.truncate(place + 1)
   } else if @reaches(cell) {
@@ -40,12 +51,14 @@ pub fn Trace.slide_to(edit self, cell: Cell) {
     @drop_last()
   } else if @reaches(cell) and not @cells.has(cell) {
     @cells.push(cell)
+    @is_hint = false
   }
 }
 
 // A slip that came after the last link then comes after the one before it.
 pub fn Trace.drop_last(edit self) {
   _ = @cells.pop()
+  @is_hint = false
   for edit slip in @slips { slip.place = min(slip.place, @cells.size) }
 }
 
@@ -68,6 +81,7 @@ pub fn Trace.type_letter(edit self, bay: Bay, letter: Letter) {
   chains = search.chains_spelling(bay, wanted)
   if chains.get(chains.find_where(chain => chain.starts_with(@cells)) else 0) is some(chain) {
     @cells = chain
+    @is_hint = false
   } else {
     @slips.push(Slip { place: @cells.size })
   }
@@ -78,7 +92,10 @@ pub fn Trace.move_to_other_chain(edit self, bay: Bay) {
   claim bay.letters_in(@cells) == bay.letters_in(old @cells) and @slips == old @slips
 
   chains = search.chains_spelling(bay, spelling(bay.jellies_at(@cells)))
-  if chains.find(@cells) is some(place) { @cells = chains[(place + 1) % chains.size] }
+  if chains.size > 1 and chains.find(@cells) is some(place) {
+    @cells = chains[(place + 1) % chains.size]
+    @is_hint = false
+  }
 }
 
 // Takes back the last letter, whether it was accepted or refused.

@@ -33,3 +33,15 @@ test "a slip outlasts a slide back past it, and is taken back in its turn" {
   trace.take_back()
   expect trace.cells.size == 3 and not trace.has_unseen_slip()
 }
+
+test "a hint stays one until a key changes its chain" {
+  has_other_chain = each(false, true)
+  bay = bay_with(["tree", "", if has_other_chain { "tree" } else { "" }])
+  var trace =
+    Trace.of(cells([(0, 0), (0, 1), (0, 2), (0, 3)]), is_hint: true) else panic("that's a chain")
+  trace.type_letter(bay, 'z')
+  trace.take_back()
+  expect trace.is_hint
+  trace.move_to_other_chain(bay)
+  expect trace.is_hint == not has_other_chain
+}

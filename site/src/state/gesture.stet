@@ -13,7 +13,15 @@ const press_reach = 34.0
 const drag_reach = 23.0
 const drag_step = 8.0
 
-data Gesture { pointer: Int, at: Point, began_on_last: Bool, has_dragged: Bool = false }
+// `chain` is what was traced after this pointer's last press or move.
+data Gesture {
+  pointer: Int,
+  at: Point,
+  chain: List<Cell>,
+  began_on_last: Bool,
+  began_on_hint: Bool,
+  has_dragged: Bool = false,
+}
 
 var gesture: Gesture? = none
 
@@ -32,13 +40,23 @@ pub fn begin(pointer: Int, point: Point) {
     return
   }
 
-  @gesture = Gesture { pointer, at: point, began_on_last: selection.cells.last() == cell }
-  selection.press(cell)
+  (began_on_last, began_on_hint) = (selection.cells.last() == cell, copy selection.is_hint)
+
+  // A tap on a hint's last jellyfish lifts it, so that press waits until it turns out to be a drag.
+  if not (began_on_hint and began_on_last) { selection.press(cell) }
+  @gesture = Gesture { pointer, at: point, chain: selection.cells, began_on_last, began_on_hint }
 }
 
 // A quick drag is reported in long jumps, so this walks along each one.
 pub fn move(pointer: Int, point: Point) {
-  held = gesture_of(pointer) else return
+  var held = gesture_of(pointer) else return
+  if held.began_on_hint and held.began_on_last and held.chain.last() is some(pressed) {
+    if center_of(pressed).distance_to(point) <= press_reach { return }
+    selection.clear()
+    selection.press(pressed)
+    held.began_on_last = false
+  }
+
   before = copy selection.cells
   steps = (held.at.distance_to(point) / drag_step).ceil().to_int_clamped(1, 500)
   for step in 1..=steps {
@@ -49,6 +67,7 @@ pub fn move(pointer: Int, point: Point) {
   @gesture = Gesture {
     ..held,
     at: point,
+    chain: selection.cells,
     has_dragged: held.has_dragged or selection.cells != before,
   }
 }
@@ -74,6 +93,14 @@ pub fn cancel(pointer: Int) {
 pub fn forget() { @gesture = none }
 
 fn gesture_of(pointer: Int) -> Gesture? {
+  forget_if_overtaken()
   held = try @gesture
   if held.pointer == pointer { held } else { none }
+}
+
+// A hint that comes during a drag, or a key during one that began on a hint, can trace jellyfish
+// that the drag never passed. Letting go mustn't lift those.
+fn forget_if_overtaken() {
+  held = @gesture else return
+  if (held.began_on_hint or selection.is_hint) and selection.cells != held.chain { forget() }
 }

@@ -16,6 +16,7 @@ pub var complaint: Text? = none
 pub live cells: List<Cell> = if game.is_over { [] } else { @trace.cells }
 pub live jellies = @cells.filter_map(cell => game.night.bay.jelly_at(cell))
 pub live letters = spelling(@jellies)
+pub live is_hint = @trace.is_hint
 
 // What the chain would bring in, if it's a word.
 pub live haul = if game.night.bay.flaw(@cells) is none {
@@ -91,14 +92,15 @@ pub fn show_hint() {
     complain("There are no hints left tonight.")
   } else if search.best_word(game.night) is some(chain) {
     clear()
-    if game.pay_for_hint() { choose(chain) }
+    if game.pay_for_hint() { trace_hint(chain) }
   } else {
     complain("There's no word to find. Let the next wave in.")
   }
 }
 
-fn choose(chain: [Cell]) {
-  change_trace((edit it) => it = Trace.of(chain) else panic("the search found a broken chain"))
+fn trace_hint(chain: [Cell]) {
+  hint = Trace.of(chain, is_hint: true) else panic("the search found a broken chain")
+  change_trace((edit it) => it = hint)
 }
 
 pub fn lift() {
