@@ -1,16 +1,13 @@
 // What the page shows for a hint when the town is nearly out of patience.
 import json
 import test_tabs { BrowserTab, becomes_true, css }
-import ../playing { call_board, open_at, piles, readout, type_keys }
+import ../playing { call_board, open_at, piles, readout, shown, type_keys }
 import ../rules/sample_nights { after }
 import ../rules/shift { Shift }
 
 with test_tabs
 
 fn open_after_six_waits(start: Shift) -> BrowserTab { open_at(after(start, ". . . . . .")) }
-
-// The word that's traced, and the patience gauge.
-fn shown(tab: BrowserTab) -> Text { "{readout(tab)}, {tab.texts(css(".patience p")).join("")}" }
 
 fn ask_for_hint(tab: BrowserTab) -> Text {
   tab.press("?")

@@ -1,7 +1,8 @@
 import json
 import random
 import test_tabs { BrowserTab, becomes_true, css, wait }
-import ../playing { face, open_game, painted, readout, tap, type_keys }
+import ../playing { face, open_at, open_game, painted, readout, shown, tap, type_keys }
+import ../rules/sample_nights { after }
 import ../rules/search
 import ../rules/shift { Shift }
 
@@ -202,6 +203,36 @@ test "the right arrow moves a word to its other chain" {
   tab.press("right")
   wait(1s)
   expect [painted(tab, (1, 0)), painted(tab, (1, 1))] == ["vowel", "word"]
+}
+
+test "a typed word is on its golden chain, and a refused letter or a pump doesn't move it" {
+  tab = open_at(Shift(:storm, 20270111))
+  type_keys(tab, "sneer")
+  expect readout(tab) == "SNEER +300"
+  for key in ["right", "z", "backspace", "1"] {
+    tab.press(key)
+    expect (key, readout(tab)) == (key, "SNEER +150")
+  }
+}
+
+test "Backspace puts the word that's left on its golden chain" {
+  tab = open_at(Shift(:storm, 12))
+  type_keys(tab, "tile")
+  expect readout(tab) == "TILE +160"
+  tab.press("s")
+  expect readout(tab) == "TILES +150"
+  tab.press("backspace")
+  expect readout(tab) == "TILE +160"
+  tab.press("enter")
+  expect readout(tab) == "TILE lifted for 160."
+}
+
+test "typing passes over a golden chain that ends in a blackout, but the right arrow reaches it" {
+  tab = open_at(after(Shift(:neap, 38), ". . . . . ."))
+  type_keys(tab, "deduces")
+  expect shown(tab) == "DEDUCES +350, 3 → 1"
+  tab.press("right")
+  expect shown(tab) == "DEDUCES +700, 3 → 0"
 }
 
 test "digits switch the pumps, and a held arrow lets in only one wave" {
