@@ -64,9 +64,7 @@ pub fn tap(tab: BrowserTab, places: [(Int, Int)]) {
 pub fn readout(tab: BrowserTab) -> Text { tab.texts(css(".readout p:not(.tip)")).join("") }
 
 // The word that's traced, and the patience gauge.
-pub fn shown(tab: BrowserTab) -> Text {
-  "{readout(tab)}, {tab.texts(css(".patience p")).join("")}"
-}
+pub fn shown(tab: BrowserTab) -> Text { "{readout(tab)}, {tab.texts(css(".patience p")).join("")}" }
 
 pub fn call_board(tab: BrowserTab) -> List<Text> { tab.texts(css(".call-board [role=status] p")) }
 

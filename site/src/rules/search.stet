@@ -303,6 +303,35 @@ spec fn keeps_lights_on(night: Night, chain: Chain) -> Bool {
   Forecast(night, chain).patience > 0
 }
 
+// Whether no other chain of the same word is better, as a hint is judged.
+pub spec fn is_best_chain(night: Night, chain: Chain) -> Bool {
+  every other: Chain {
+    if night.bay.can_lift(other) and night.bay.letters_in(other) == night.bay.letters_in(chain) {
+      is_as_good(night, chain, other)
+    }
+  }
+}
+
+// Keeping the lights on comes first, and then the score.
+spec fn is_as_good(night: Night, chain: Chain, other: Chain) -> Bool {
+  if keeps_lights_on(night, chain) == keeps_lights_on(night, other) {
+    points_for(night, chain) >= points_for(night, other)
+  } else {
+    keeps_lights_on(night, chain)
+  }
+}
+
+spec fn points_for(night: Night, chain: Chain) -> Int {
+  opaque
+
+  is_golden = any cell in chain {
+    night.bay.piles[cell.lane].get(cell.row) is some(jelly) and jelly.is_golden
+  }
+
+  bonus = if night.is_answered_by(:lift(chain)) { 500 } else { 0 }
+  bonus + chain.size * (chain.size - 2) * if is_golden { 20 } else { 10 }
+}
+
 // Whoever follows a hint never loses a night that another word, or waiting, would have kept going.
 pub proof fn a_hint_never_throws_the_night_away(night: Night, hint: Chain, other: Chain) {
   spec hinted = played(night, :lift(hint))
@@ -323,4 +352,21 @@ pub proof fn a_hint_never_throws_the_night_away(night: Night, hint: Chain, other
   the_gauge_foretells_a_blackout(night, hint)
   if night.bay.can_lift(other) { the_gauge_foretells_a_blackout(night, other) }
   a_word_costs_no_more_than_waiting(night, hint)
+}
+
+// Whoever lifts a word by its best chain never loses a night that another of its chains would have
+// kept going.
+pub proof fn a_best_chain_never_throws_the_night_away(night: Night, best: Chain, other: Chain) {
+  spec bay = night.bay
+
+  require bay.can_lift(best) and is_best_chain(night, best)
+  require bay.can_lift(other) and bay.letters_in(other) == bay.letters_in(best)
+  require Forecast(night, best) returns _ and Forecast(night, other) returns _
+
+  claim if played(night, :lift(other)).ending() != :blackout {
+    played(night, :lift(best)).ending() != :blackout
+  }
+
+  the_gauge_foretells_a_blackout(night, best)
+  the_gauge_foretells_a_blackout(night, other)
 }

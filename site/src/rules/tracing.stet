@@ -2,7 +2,8 @@
 import ./bay { Bay }
 import ./grid { Cell, has_no_repeats, is_unbroken }
 import ./jelly { Letter, spelling }
-import ./search { Chain }
+import ./night { Night }
+import ./search { Chain, is_best_chain }
 
 // A typed letter that was refused, and how many of the chain's letters come before it.
 data Slip { place: Size, is_pointed_out: Bool = false }
@@ -57,6 +58,9 @@ pub fn Trace.slide_to(edit self, cell: Cell) {
 
 // A slip that came after the last link then comes after the one before it.
 pub fn Trace.drop_last(edit self) {
+  claim @cells == (old @cells)[..max(old @cells.size - 1, 0)]
+  claim @slips == (old @slips).map(slip => Slip { ..slip, place: min(slip.place, @cells.size) })
+
   _ = @cells.pop()
   @is_hint = false
   for edit slip in @slips { slip.place = min(slip.place, @cells.size) }
@@ -65,8 +69,10 @@ pub fn Trace.drop_last(edit self) {
 fn Trace.reaches(self, cell: Cell) -> Bool { @cells.last() is some(last) and last.touches(cell) }
 
 // The chain grows from where it is if it can, and otherwise moves to wherever the letters fit.
-pub fn Trace.type_letter(edit self, bay: Bay, letter: Letter) {
-  require @cells.all(cell => bay.has_jelly(cell))
+pub fn Trace.type_letter(edit self, night: Night, letter: Letter) {
+  spec bay = night.bay
+  require @cells.all(cell => night.bay.has_jelly(cell))
+  claim if @cells != old @cells and bay.can_lift(@cells) { is_best_chain(night, @cells) }
 
   // The letter is added if any chain spells the longer word. Otherwise it's a slip.
   spec longer = bay.letters_in(old @cells) + [letter]
@@ -76,9 +82,9 @@ pub fn Trace.type_letter(edit self, bay: Bay, letter: Letter) {
     @cells == old @cells and @slips == old @slips + [Slip { place: @cells.size }]
   }
 
-  var wanted = spelling(bay.jellies_at(@cells))
+  var wanted = spelling(night.bay.jellies_at(@cells))
   wanted.push(letter)
-  chains = search.chains_spelling(bay, wanted)
+  chains = search.chains_spelling(night.bay, wanted)
   if chains.get(chains.find_where(chain => chain.starts_with(@cells)) else 0) is some(chain) {
     @cells = chain
     @is_hint = false
@@ -99,8 +105,19 @@ pub fn Trace.move_to_other_chain(edit self, bay: Bay) {
 }
 
 // Takes back the last letter, whether it was accepted or refused.
-pub fn Trace.take_back(edit self) {
-  claim if (old @slips).is_empty() { @cells == (old @cells)[..max(old @cells.size - 1, 0)] }
+pub fn Trace.take_back(edit self, night: Night) {
+  spec bay = night.bay
+  spec shorter = (old @cells)[..max(old @cells.size - 1, 0)]
+
+  // Taking back a refused letter moves no chain. Otherwise the last letter goes, and the rest move
+  // only if they're a word that has a better chain.
+  claim if (old @slips).last()?.place == old @cells.size {
+    @cells == old @cells and @slips == (old @slips)[..old @slips.size - 1]
+  } else if bay.can_lift(shorter) and not is_best_chain(night, shorter) {
+    bay.letters_in(@cells) == bay.letters_in(shorter) and is_best_chain(night, @cells)
+  } else {
+    @cells == shorter
+  }
 
   if @slips.last()?.place == @cells.size { _ = @slips.pop() } else { @drop_last() }
 }
@@ -115,10 +132,11 @@ pub fn Trace.point_out_slips(edit self) {
 
 // Typing any letter and taking it back leaves the same letters traced, and the same slips. Nothing
 // calls this, and it's only here to be proved.
-pub fn Trace.type_and_take_back(edit self, bay: Bay, letter: Letter) {
-  require @cells.all(cell => bay.has_jelly(cell))
+pub fn Trace.type_and_take_back(edit self, night: Night, letter: Letter) {
+  spec bay = night.bay
+  require @cells.all(cell => night.bay.has_jelly(cell))
   claim bay.letters_in(@cells) == bay.letters_in(old @cells) and @slips == old @slips
 
-  @type_letter(bay, letter)
-  @take_back()
+  @type_letter(night, letter)
+  @take_back(night)
 }

@@ -23,25 +23,25 @@ test "a slide goes back one step, and ignores older links and far cells" {
 }
 
 test "a slip outlasts a slide back past it, and is taken back in its turn" {
-  bay = bay_with(["t", "r", "e", "e"])
+  night = Night.resuming(bay_with(["t", "r", "e", "e"]), [[]])
   var trace = along_the_screens()
-  trace.type_letter(bay, 'z')
+  trace.type_letter(night, 'z')
   trace.slide_to(Cell { lane: 2, row: 0 })
-  trace.type_letter(bay, 'e')
-  trace.take_back()
+  trace.type_letter(night, 'e')
+  trace.take_back(night)
   expect trace.cells.size == 3 and trace.has_unseen_slip()
-  trace.take_back()
+  trace.take_back(night)
   expect trace.cells.size == 3 and not trace.has_unseen_slip()
 }
 
 test "a hint stays one until a key changes its chain" {
   has_other_chain = each(false, true)
-  bay = bay_with(["tree", "", if has_other_chain { "tree" } else { "" }])
+  night = Night.resuming(bay_with(["tree", "", if has_other_chain { "tree" } else { "" }]), [[]])
   var trace =
     Trace.of(cells([(0, 0), (0, 1), (0, 2), (0, 3)]), is_hint: true) else panic("that's a chain")
-  trace.type_letter(bay, 'z')
-  trace.take_back()
+  trace.type_letter(night, 'z')
+  trace.take_back(night)
   expect trace.is_hint
-  trace.move_to_other_chain(bay)
+  trace.move_to_other_chain(night.bay)
   expect trace.is_hint == not has_other_chain
 }

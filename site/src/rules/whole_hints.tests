@@ -9,14 +9,14 @@ fn is_called(night: Night, chain: Chain) -> Bool {
   night.open_call()?.word == spelling(night.bay.jellies_at(chain))
 }
 
-fn points(night: Night, chain: Chain) -> Int {
+pub fn points(night: Night, chain: Chain) -> Int {
   is_golden = night.bay.jellies_at(chain).any(jelly => jelly.is_golden)
   bonus = if is_called(night, chain) { 500 } else { 0 }
   bonus + chain.size * (chain.size - 2) * if is_golden { 20 } else { 10 }
 }
 
 // This adds up the patience for itself, and makes no forecast.
-fn keeps_lights_on(night: Night, chain: Chain) -> Bool {
+pub fn keeps_lights_on(night: Night, chain: Chain) -> Bool {
   if is_called(night, chain) { return true }
   var patience = night.patience + max(chain.size - 4, 0)
   for lane, pile in night.bay.piles {

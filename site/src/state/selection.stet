@@ -56,7 +56,7 @@ pub fn slide_to(cell: Cell) { change_trace((edit it) => it.slide_to(cell)) }
 
 pub fn drop_last() { change_trace((edit it) => it.drop_last()) }
 
-pub fn take_back() { change_trace((edit it) => it.take_back()) }
+pub fn take_back() { change_trace((edit it) => it.take_back(game.night)) }
 
 fn change_trace(change: fn(edit Trace)) {
   var changed = copy @trace
@@ -73,7 +73,7 @@ fn complain(reason: Str) {
 
 pub fn type_letter(letter: Letter) {
   (so_far, wanted) = (copy @cells, "{@letters}{Char(letter)}".upper_ascii())
-  change_trace((edit it) => it.type_letter(game.night.bay, letter))
+  change_trace((edit it) => it.type_letter(game.night, letter))
   if @cells != so_far { return }
 
   if so_far.is_empty() {
