@@ -38,6 +38,11 @@ whether it was accepted or refused. While a refused one remains, the first Enter
 the second lifts what's left of the word. Escape, a hint and a press on a jellyfish forget the
 refused letters.
 
+When a typed letter or Backspace changes the traced letters and leaves a word, that word goes on its
+best chain, judged as a hint is: the best-scoring that keeps the lights on, or the best-scoring of all
+if none does. It stays where that key left it if no chain is better. A refused letter, taking that
+back and switching a pump move no chain, and the right arrow goes through them all.
+
 ### Hints
 
 A hint traces the best-scoring word that keeps the lights on, with gold and an answer's 500 counted.
@@ -124,8 +129,13 @@ search for words always end, without a panic.
   pumps as they were when you asked.
 - **Taking back a letter restores the spelling.** A typed letter is added exactly when some chain
   spells the longer word, and is otherwise remembered as refused. Taking it back leaves the same
-  letters traced as before, and the same refused ones. They may now be on other jellyfish, so the
-  word's score and the gauge can differ.
+  letters traced as before, and the same refused ones. If it was accepted, they may now be on other
+  jellyfish. A refused letter, and taking it back, move no chain.
+- **A typed word is on its best chain.** When a letter or Backspace changes the letters and leaves a
+  word, its chain keeps the lights on if any of that word's does, and none that keeps them on scores
+  more. If none does, none at all scores more. So lifting it never ends in a blackout that another of
+  its chains would have avoided, with the pumps as they were at that key. Backspace moves the letters
+  that are left only if they're a word with a better chain.
 - **A best score never goes down** when a night's score is recorded, and rises only to that score.
 - **A pump is marked as shut exactly when it's shut,** and as running exactly when it draws water.
 
@@ -139,8 +149,8 @@ These are only tested:
   a night, in one tab or two, with calls or from before them. So is that every wave and every answer,
   whether it's the player's or the clock's, does what the outlines and the gauge showed in that tab
   just before, and that a traced chain is never left on an empty place.
-- **Typing:** which chain is traced when several spell the word, how many Enters lift it, and going
-  back past more than one letter.
+- **Typing:** which chain a letter gives when the letters aren't a word, or several chains are equally
+  good, how many Enters lift a word, and where the right arrow goes.
 - **Putting it on the screen:** the figures, a call's notice and its place in the report, the
   outlines and the drawing, including that cells which touch are drawn touching.
 - **The rest of the game:** when a hint is charged for, that asking for one makes no other move, which

@@ -303,6 +303,32 @@ spec fn keeps_lights_on(night: Night, chain: Chain) -> Bool {
   Forecast(night, chain).patience > 0
 }
 
+// The best chain of the word that this one spells. Of equals, it's this one.
+pub fn best_chain_like(night: Night, chain: Chain) -> Chain {
+  spec bay = night.bay
+  proved require bay.can_lift(chain)
+  claim bay.can_lift(result) and bay.letters_in(result) == bay.letters_in(chain)
+  claim is_best_chain(night, result)
+  claim if is_best_chain(night, chain) { result == chain }
+
+  chains = [chain] + chains_spelling(night.bay, letters_of(night.bay, chain))
+  prove every other: Chain {
+    chains.has(other) == (bay.can_lift(other) and bay.letters_in(other) == bay.letters_in(chain))
+  }
+
+  chains.max_by(other => merit(night, other)) else panic("a word has no chain")
+}
+
+// Whether lifting it keeps the lights on, and then what it scores.
+fn merit(night: Night, chain: Chain) -> (Bool, Int) {
+  proved require night.bay.can_lift(chain)
+  claim result.0 == keeps_lights_on(night, chain)
+  claim result.1 == points_for(night, chain)
+
+  proof grid.a_chain_fits_the_grid(chain)
+  (Forecast(night, chain).patience > 0, night.haul_for(night.bay.jellies_at(chain)).points)
+}
+
 // Whether no other chain of the same word is better, as a hint is judged.
 pub spec fn is_best_chain(night: Night, chain: Chain) -> Bool {
   every other: Chain {

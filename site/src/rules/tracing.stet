@@ -68,7 +68,8 @@ pub fn Trace.drop_last(edit self) {
 
 fn Trace.reaches(self, cell: Cell) -> Bool { @cells.last() is some(last) and last.touches(cell) }
 
-// The chain grows from where it is if it can, and otherwise moves to wherever the letters fit.
+// The chain grows from where it is if it can, and otherwise moves to wherever the letters fit. If
+// they're a word that has a better chain, it moves to the best.
 pub fn Trace.type_letter(edit self, night: Night, letter: Letter) {
   spec bay = night.bay
   require @cells.all(cell => night.bay.has_jelly(cell))
@@ -86,11 +87,15 @@ pub fn Trace.type_letter(edit self, night: Night, letter: Letter) {
   wanted.push(letter)
   chains = search.chains_spelling(night.bay, wanted)
   if chains.get(chains.find_where(chain => chain.starts_with(@cells)) else 0) is some(chain) {
-    @cells = chain
+    @cells = best_if_word(night, chain)
     @is_hint = false
   } else {
     @slips.push(Slip { place: @cells.size })
   }
+}
+
+fn best_if_word(night: Night, take chain: Chain) -> Chain {
+  if night.bay.flaw(chain) is none { search.best_chain_like(night, chain) } else { chain }
 }
 
 pub fn Trace.move_to_other_chain(edit self, bay: Bay) {
@@ -119,7 +124,12 @@ pub fn Trace.take_back(edit self, night: Night) {
     @cells == shorter
   }
 
-  if @slips.last()?.place == @cells.size { _ = @slips.pop() } else { @drop_last() }
+  if @slips.last()?.place == @cells.size {
+    _ = @slips.pop()
+  } else {
+    @drop_last()
+    @cells = best_if_word(night, @cells)
+  }
 }
 
 pub fn Trace.has_unseen_slip(self) -> Bool { @slips.any(slip => not slip.is_pointed_out) }

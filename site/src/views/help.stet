@@ -42,7 +42,9 @@ pub view Help() {
     </ul>
     <details>
       <summary>"With a keyboard"</summary>
-      <p>"Type a word to trace it, and press 1 to 9 for the pumps."</p>
+      <p>
+        "Type a word to trace it on its best chain, judged as a hint is. Press 1 to 9 for the pumps."
+      </p>
       <shortcuts.Sheet commands={keys.commands}/>
     </details>
     <footer><button class="primary" on.click={sheets.close()}>"Back to the bay"</button></footer>
