@@ -4,7 +4,7 @@ import ../picture/layout { Point, horizon_y }
 import ../playing {
   call_board, canvas, landings, layout_of, open_at, open_game, readout, type_keys,
 }
-import ../rules/sample_nights { ground_called, sisals_called }
+import ../rules/sample_nights { after, ground_called, sisals_called }
 import ../rules/shift { Shift }
 
 with test_tabs
@@ -71,12 +71,23 @@ test "letting the wave in past a traced answer first shows what waiting will cos
   expect figures(tab) == ["18 waves left", "11 → 9", "970"]
 }
 
-test "a call's last wave looks urgent, and only the first call has the tip" {
-  set_time_limit(2m)
-  tab = open_at(ground_called("2 ."))
-  expect call_board(tab)[1] == "Lapses in 2 waves. {tip}" and tab.count(css(".urgent")) == 0
+test "the tip goes on a call's last wave, when no pump can save it" {
+  tab = open_at(after(Shift(:neap, 14), ". . . ."))
+  expect call_board(tab) == ["The Fish Market calls for PATCH +500", "Lapses in 3 waves. {tip}"]
   tab.press("down")
-  expect call_board(tab)[1] == "Lapses in 1 wave! {tip}" and tab.count(css(".urgent")) == 1
+  expect call_board(tab)[1] == "Lapses in 2 waves. {tip}"
+  tab.press("down")
+  expect call_board(tab)[1] == "Lapses in 1 wave!"
+}
+
+test "a call's last wave looks urgent, and only the first call has the tip, until its word comes" {
+  set_time_limit(2m)
+  tab = open_at(ground_called("2"))
+  expect call_board(tab)[1] == "Lapses in 3 waves. {tip}"
+  tab.press("down")
+  expect call_board(tab)[1] == "Lapses in 2 waves." and tab.count(css(".urgent")) == 0
+  tab.press("down")
+  expect call_board(tab)[1] == "Lapses in 1 wave!" and tab.count(css(".urgent")) == 1
   tab.press("down")
   expect call_board(tab)
     == ["The Fish Market gave up on GROUND", "The call has lapsed, which cost 2 patience."]
