@@ -1,6 +1,7 @@
 // The town's call, or how it has just ended. This is apart from the readout, so that neither a
 // traced word nor a power cut can hide it.
 import ../rules/call { Call, answer_bonus, lapse_cost }
+import ../rules/steering
 import ../state/game
 
 pub view CallBoard() {
@@ -26,7 +27,7 @@ view Notice(call: Call) {
         <span class="deadline">
           "Lapses in {waves_left.with_noun("wave", "waves")}{if waves_left == 1 { "!" } else { "." }}"
         </span>
-        if game.night.calls.size == 1 { " Shutting a pump can steer the missing letters in." }
+        if steering.is_advised(game.night) { " Shutting a pump can steer the missing letters in." }
       </p>
     </div>
     :answered(_) => <div class="notice answered">
