@@ -62,7 +62,8 @@ A hint traces the best-scoring word that keeps the lights on, with gold and an a
 
 Just after waves 4, 8, 12, 16 and 20, the Fish Market, the Lighthouse, Mill Lane, the Hospital and
 the Funfair call in turn for a word, even if they're dark. Shutting a pump can steer its missing
-letters in.
+letters in. The night's first call says so, while it lapses in two or three waves and its word can't
+be lifted.
 
 - **The word** has four letters or more. It can't be lifted now, or after a plain wait, but it can
   after one wait with one pump shut, which the night would survive. The longest such word is called,
@@ -136,6 +137,8 @@ search for words always end, without a panic.
   more. If none does, none at all scores more. So lifting it never ends in a blackout that another of
   its chains would have avoided, with the pumps as they were at that key. Backspace moves the letters
   that are left only if they're a word with a better chain.
+- **Steering is advised** exactly while the night's first call lapses in two or three waves, and its
+  word can't be lifted. That doesn't say that a pump can still bring it.
 - **A best score never goes down** when a night's score is recorded, and rises only to that score.
 - **A pump is marked as shut exactly when it's shut,** and as running exactly when it draws water.
 

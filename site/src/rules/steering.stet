@@ -75,7 +75,10 @@ pub fn is_advised(night: Night) -> Bool {
       and first.after_wave + 3 - night.waves_landed is 2 | 3
       and not night.bay.offers(first.word))
 
-  night.calls.size == 1 and night.open_call() is not none
+  call = night.open_call() else return false
+  night.calls.size == 1
+    and call.lapses_at() - night.waves_landed > 1
+    and not search.chains_spelling(night.bay, call.word).any(chain => night.bay.flaw(chain) is none)
 }
 
 pub fn with_pump_shut(bay: Bay, pump: Lane) -> Bay {

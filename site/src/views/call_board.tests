@@ -119,7 +119,9 @@ test "a call fits any screen, covers neither the town nor the bay, and doesn't m
   tab = open_at(Shift(:neap, 20270301))
   tab.resize(width, height)
   picture = tab.bounding_box(canvas())
-  tab.store(:local, "shift", json.encode(ground_called("2 . .")))
+
+  // The first has the tip, and the second is urgent.
+  tab.store(:local, "shift", json.encode(ground_called(each("", "2 . ."))))
   wait(1s)
   expect tab.bounding_box(canvas()) == picture and not tab.overflows_horizontally(css("html"))
 
