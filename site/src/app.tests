@@ -1,4 +1,4 @@
-import test_tabs { wait }
+import test_tabs { css, wait }
 import ./playing { drag, face, open_game, painted, readout }
 
 with test_tabs
@@ -16,4 +16,23 @@ test "the night goes on after a reload" {
   drag(tab, face)
   tab.reload()
   expect readout(tab) == "FACE lifted for 80."
+}
+
+const warning = "Your changes couldn't be saved on this device."
+
+// Whether it can be read is for test/contrast.mjs.
+test "a hint can be seen and lifted while the warning about saving is up" {
+  set_time_limit(2m)
+  (width, height) = each((390, 664), (320, 568), (1280, 800))
+  tab = open_game()
+  tab.resize(width, height)
+  tab.set_storage_full(true)
+  tab.click("Let it in")
+  expect tab.is_visible(warning)
+  tab.click("Hint, 3 left")
+  expect not tab.bounding_box(css("#notices")).overlaps(tab.bounding_box(css(".word")))
+  tab.click("Lift")
+  expect readout(tab).contains("lifted for") and tab.is_visible(warning)
+  tab.click("Dismiss")
+  expect not tab.is_visible(warning)
 }
