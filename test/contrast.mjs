@@ -1,6 +1,6 @@
 #!/usr/bin/env node
-// Opens the built page in Chromium with its storage full, and checks that its text can be read.
-// This is a script because a page test can't see an element's colors.
+// Opens the built page in Chromium with its storage full, and checks that every button and message
+// can be read. This is a script because a page test can't see an element's colors.
 import { spawn } from "node:child_process";
 import { mkdtempSync, readFileSync, rmSync } from "node:fs";
 import { createServer } from "node:http";
@@ -107,8 +107,8 @@ async function contrasts(selector) {
     });
 }
 
-async function expectReadable(where, selector, mustShow) {
-  const found = await inPage(contrasts, selector);
+async function expectReadable(where, mustShow) {
+  const found = await inPage(contrasts, "button:enabled, [role=alert], [role=status]");
   const problems = [
     ...mustShow.filter((text) => !found.some(([seen]) => seen === text))
       .map((text) => `"${text}" isn't shown`),
@@ -139,9 +139,16 @@ try {
     const warning = ["Your changes couldn't be saved on this device.", "Dismiss"];
     await openWithFullStorage(mode);
     await click("Let it in");
-    await hover("Dismiss");
-    await hover("Let it in");
-    await expectReadable(`${mode} mode`, "#notices", warning);
+    for (const label of ["Dismiss", "Let it in"]) {
+      await hover(label);
+      await expectReadable(`${mode} mode, over ${label}`, warning);
+    }
+    for (const label of ["How to play", "New night"]) {
+      await click(label);
+      await hover("Back to the bay");
+      await expectReadable(`${mode} mode, in ${label}`, ["Back to the bay"]);
+      await click("Back to the bay");
+    }
   }
 } finally {
   chromium.kill();

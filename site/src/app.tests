@@ -1,5 +1,8 @@
-import test_tabs { css, wait }
-import ./playing { drag, face, open_game, painted, readout }
+import test_tabs { BoundingBox, BrowserTab, css, wait }
+import ./picture/layout { Point, drift_y, jelly_width }
+import ./playing { canvas, drag, face, layout_of, open_at, open_game, painted, readout }
+import ./rules/sample_nights { ground_called }
+import ./rules/shift { Shift }
 
 with test_tabs
 
@@ -35,4 +38,35 @@ test "a hint can be seen and lifted while the warning about saving is up" {
   expect readout(tab).contains("lifted for") and tab.is_visible(warning)
   tab.click("Dismiss")
   expect not tab.is_visible(warning)
+}
+
+// The drifting jellyfish, and everything below them.
+fn water(tab: BrowserTab) -> BoundingBox {
+  picture = tab.bounding_box(canvas())
+  top = layout_of(tab).to_pixels(Point { x: 0.0, y: drift_y - jelly_width }).y
+  BoundingBox { ..picture, y: picture.y + top, height: picture.height - top }
+}
+
+const screens: List<(Int, Int)> = [
+  (320, 568), (360, 640), (390, 664), (390, 844), (568, 320), (844, 390), (560, 568), (600, 960), (820, 1180),
+  (860, 540), (1280, 568), (1280, 800), (1920, 1080),
+]
+
+// Both the night and the sound's setting fail to be saved. The first night has no room for a call,
+// and the second has the longest.
+test "on any screen, the warning is in sight, and covers nothing that's played with or read" {
+  set_time_limit(4m)
+  tab = open_at(each(Shift { tide: :neap, seed: 5 }, ground_called()))
+  tab.set_storage_full(true)
+  tab.click("Mute")
+  tab.press("1")
+  for (width, height) in screens {
+    tab.resize(width, height)
+    wait(1s)
+    box = tab.bounding_box(css("#notices"))
+    expect tab.is_visible(warning) and not tab.overflows_horizontally(css("#notices"))
+    expect box.x >= 0.0 and box.y >= 0.0 and box.x + box.width <= F64(width)
+    needed = [water(tab)] + tab.bounding_boxes(css("main :is(button, .word-bar, .gauge, .notice)"))
+    expect (width, height, needed.filter(other => other.overlaps(box))) == (width, height, [])
+  }
 }
