@@ -4,7 +4,7 @@ A word game on a canvas. Lettered jellyfish are piling against a power station's
 Spell words to lift them away, and keep the town across the bay lit through 24 waves, until dawn.
 
     stet run --watch    # serves it at http://127.0.0.1:8080, with Node 22.15 or later
-    stet test           # the page tests need Chromium
+    stet test --scripts # the page tests and test/contrast.mjs need Chromium
     stet prove
 
 It's written in Stet, whose pages are experimental. This one has only been tried in Chromium.
@@ -181,6 +181,8 @@ again.
   can a new word, since it may be the one that's called.
 - A tab that's still running the page from before calls saves a night without them. If it moves in a
   night that has calls, that night is replayed without any.
+- If the browser can't save, the night plays on, and a warning hangs over the town until it's
+  dismissed. The piles, the pumps and the bar stay clear.
 - An answer or a lapse stays on show until the next wave. On a phone, a call's room above the picture
   is kept all night, so that the piles don't move when one comes.
 - A call that's still open at a blackout costs nothing, and is reported as unanswered. The report and

@@ -17,11 +17,12 @@
   --font-heading: "Iowan Old Style", "Palatino Linotype", Georgia, serif;
 }
 
-button:not(.primary, .plain, .ghost) {
+/* Stet's notices have their own colors. */
+button:not(.primary, .plain, .ghost, :where(#notices *)) {
   background: #1b2c47;
 }
 
-button:not(.primary, .plain, .ghost):hover:enabled {
+button:not(.primary, .plain, .ghost, :where(#notices *)):hover:enabled {
   background: #263d61;
 }
 
@@ -97,6 +98,31 @@ dialog h2 {
   grid-area: stage;
   position: relative;
   overflow: clip;
+  anchor-name: --stage;
+}
+
+/* A notice, such as that the night couldn't be saved, hangs in the sky. It's below a call's third
+   line, whose letters grow with the window's height. A browser that has no anchors puts it at the
+   top of the window, and it goes there over a dialog too. */
+#notices {
+  inset: 4px 4px auto;
+  padding-inline: 10px;
+  font-size: 0.8rem;
+  line-height: 1.15;
+}
+
+body > #notices {
+  top: calc(anchor(--stage top) + max(4px, 6dvh - 20px));
+  right: calc(anchor(--stage right) + 4px);
+}
+
+#notices p {
+  margin-block: 4px;
+}
+
+/* The look makes room for a notice at the foot of the page, which would only make it scroll. */
+body {
+  padding-bottom: 0;
 }
 
 .stage canvas {

@@ -2,7 +2,8 @@
 // Opens the built page in Chromium with its storage full, and checks that every button and message
 // can be read. This is a script because a page test can't see an element's colors.
 import { spawn } from "node:child_process";
-import { mkdtempSync, readFileSync, rmSync } from "node:fs";
+import { mkdtempSync, readFileSync } from "node:fs";
+import { rm } from "node:fs/promises";
 import { createServer } from "node:http";
 import { tmpdir } from "node:os";
 import { extname, join } from "node:path";
@@ -27,9 +28,10 @@ const chromium = spawn(process.env.CHROME_PATH ?? "chromium", flags, {
   stdio: ["ignore", "ignore", "ignore", "pipe", "pipe"],
   timeout: 120_000,
 });
-chromium.on("close", () => {
+chromium.on("close", async () => {
   server.close();
-  rmSync(profile, { recursive: true, force: true, maxRetries: 5 });
+  // Its helpers may go on writing here for a moment.
+  await rm(profile, { recursive: true, force: true, maxRetries: 10 });
 });
 
 // Chromium's debugging protocol is JSON, with a zero byte after each message.
@@ -53,8 +55,8 @@ async function send(method, params = {}) {
 
 async function inPage(code, argument) {
   const expression = `(${code})(${JSON.stringify(argument)})`;
-  const reply = await send("Runtime.evaluate", { expression, awaitPromise: true, returnByValue: true });
-  return reply.result.value;
+  const request = { expression, awaitPromise: true, returnByValue: true };
+  return (await send("Runtime.evaluate", request)).result.value;
 }
 
 // Waits for the button, and moves the pointer over it.
@@ -124,7 +126,10 @@ async function openWithFullStorage(mode) {
   const { browserContextId } = await send("Target.createBrowserContext");
   const { targetId } = await send("Target.createTarget", { url: "about:blank", browserContextId });
   ({ sessionId } = await send("Target.attachToTarget", { targetId, flatten: true }));
-  await send("Emulation.setEmulatedMedia", { features: [{ name: "prefers-color-scheme", value: mode }] });
+  const screen = { width: 1280, height: 800, deviceScaleFactor: 1, mobile: false };
+  await send("Emulation.setDeviceMetricsOverride", screen);
+  const features = [{ name: "prefers-color-scheme", value: mode }];
+  await send("Emulation.setEmulatedMedia", { features });
   await send("Page.navigate", { url: `http://127.0.0.1:${process.env.PORT}/` });
   await hover("Let it in");
   await inPage(() => {

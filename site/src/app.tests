@@ -48,8 +48,8 @@ fn water(tab: BrowserTab) -> BoundingBox {
 }
 
 const screens: List<(Int, Int)> = [
-  (320, 568), (360, 640), (390, 664), (390, 844), (568, 320), (844, 390), (560, 568), (600, 960), (820, 1180),
-  (860, 540), (1280, 568), (1280, 800), (1920, 1080),
+  (320, 568), (360, 640), (390, 664), (390, 844), (568, 320), (844, 390), (560, 568), (600, 960),
+  (820, 1180), (860, 540), (1280, 568), (1280, 800), (1920, 1080),
 ]
 
 // Both the night and the sound's setting fail to be saved. The first night has no room for a call,
@@ -66,6 +66,7 @@ test "on any screen, the warning is in sight, and covers nothing that's played w
     box = tab.bounding_box(css("#notices"))
     expect tab.is_visible(warning) and not tab.overflows_horizontally(css("#notices"))
     expect box.x >= 0.0 and box.y >= 0.0 and box.x + box.width <= F64(width)
+    expect tab.bounding_box(css("body")).height == F64(height)
     needed = [water(tab)] + tab.bounding_boxes(css("main :is(button, .word-bar, .gauge, .notice)"))
     expect (width, height, needed.filter(other => other.overlaps(box))) == (width, height, [])
   }
