@@ -3,8 +3,8 @@
 A word game on a canvas. Lettered jellyfish are piling against a power station's water screens.
 Spell words to lift them away, and keep the town across the bay lit through 24 waves, until dawn.
 
-    stet run --watch    # serves it at http://127.0.0.1:8080, with Node 22.15 or later
-    stet test --scripts # the page tests and test/contrast.mjs need Chromium
+    stet run --watch       # serves it at http://127.0.0.1:8080, with Node 22.15 or later
+    stet test --scripts    # the page tests and test/contrast.mjs need Chromium
     stet prove
 
 It's written in Stet, whose pages are experimental. This one has only been tried in Chromium.
@@ -15,19 +15,22 @@ It's written in Stet, whose pages are experimental. This one has only been tried
   letters scores 10 × *n* × (*n* − 2), or double if any of its jellyfish is golden.
 - **Each word lets a wave in,** unless it answers a call, and so does "Let it in". The water rushes
   to the clearest screens, so the gap that you open is where the next pile grows. Outlines show which
-  pile each letter will join, and they move as you trace. With a word traced, "Let it in" first lets
-  that go, so that you see what waiting will do. A click or tap on it does nothing within half a second
-  of the last one that counted, so a double click is a single one. Keys always count.
+  pile each letter will join, and they move as you trace. A drifting jellyfish may, rarely, hide one.
+- **"Let it in" first lets a traced word go,** so that you see what waiting will do. A click or tap on
+  it does nothing within half a second of the last one that counted, so a double click is a single
+  one. Keys always count.
 - **Tap a pump** to shut it for one wave, and steer a letter elsewhere. Six jellyfish block a screen.
 - **Each shut or blocked screen darkens a district,** and costs one of the town's 12 patience a wave.
   At none, the night ends in a blackout. Each letter after a word's fourth wins one back, and what's
   left at dawn scores 25 apiece.
 - **A storm lifts a traced word** when its clock runs out, however it was traced, and even if a typed
-  letter was refused. A drag that's still held is then over. With no word traced, the wave comes in
-  as a wait, and the chain and its drag carry on.
+  letter was refused. That may be the start of a longer word, or a hint that a pump has since made
+  fatal. A drag that's still held is then over. With no word traced, the wave comes in as a wait, and
+  the chain and its drag carry on.
 
 There are three hints a night, and three tides: a gentle neap, a hard spring, and a storm whose waves
-come every 15 seconds. A dialog pauses a storm's clock, and a reload winds it back.
+come every 15 seconds. A dialog pauses a storm's clock, and a reload winds it back. But a second
+window on show keeps a storm going, even behind the other's dialog.
 
 A first visit opens on the day's swarm, which is the same for everyone. Your night and your best
 scores are kept in the browser. So a later visit opens on the last night that was saved, even a
@@ -52,8 +55,9 @@ A hint traces the best-scoring word that keeps the lights on, with gold and an a
   lapse all count. It looks no further ahead than that move, and you may still lift any word.
 - **If every word would end in a blackout,** it traces the best-scoring of them, and is charged for as
   usual. Waiting would lose the night too, though starting a shut pump may still save it.
-- **Once it's paid for,** it's free to see again until the piles change. It's worked out afresh each
-  time, so it may be another word once a pump has been switched.
+- **Once it's paid for,** it's free to see again until a word is lifted or a wave comes in. Any wave
+  ends it, even one that leaves the piles as they were. It's worked out afresh each time, so it may be
+  another word once a pump has been switched.
 - **Pressing any jellyfish begins a new chain there,** while the hint is as it was given. Only a tap
   on its last jellyfish lifts it. A chain that you've made or changed yourself is cut back by a press
   on it, and continued by one beside its end.
@@ -151,11 +155,14 @@ These are only tested:
 - **What passes the rules a move:** the pointer, the keys, the storm's clock, and saving and replaying
   a night, in one tab or two, with calls or from before them. So is that every wave and every answer,
   whether it's the player's or the clock's, does what the outlines and the gauge showed in that tab
-  just before, and that a traced chain is never left on an empty place.
+  just before, and that a traced chain is never left on an empty place. So is that a double click on
+  "Let it in" does what a single one does, and that a drag from a hint lifts only what it passed.
 - **Typing:** which chain a letter gives when the letters aren't a word, or several chains are equally
-  good, how many Enters lift a word, and where the right arrow goes.
+  good, how many Enters lift a word, where the right arrow goes, and going back past more than one
+  letter.
 - **Putting it on the screen:** the figures, a call's notice and its place in the report, the
-  outlines and the drawing, including that cells which touch are drawn touching.
+  outlines and the drawing, including that cells which touch are drawn touching. So are the place of
+  the warning about saving, and its contrast.
 - **The rest of the game:** when a hint is charged for, that asking for one makes no other move, which
   of two equal words it traces, which scores are entered and their saving, the word that got away, and
   how hard each tide is.

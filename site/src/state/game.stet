@@ -23,7 +23,7 @@ pub live night = match @last_played {
 
 pub live is_over = @night.ending() is not none
 
-// A hint that's been paid for can be seen again until the piles change.
+// A hint that's been paid for can be seen again until the next word or wave.
 live is_hint_paid = @shift.moves.last_where(move => move is not :switch_pump(_)) == :spend_hint
 pub live has_hint = @is_hint_paid or @night.hints_left > 0
 
