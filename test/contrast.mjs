@@ -19,7 +19,7 @@ const server = createServer((request, response) => {
   } catch {
     response.writeHead(404).end();
   }
-}).listen(process.env.PORT, "127.0.0.1");
+}).listen(0, "127.0.0.1");
 
 const profile = mkdtempSync(join(tmpdir(), "contrast-"));
 const flags = ["--headless", "--remote-debugging-pipe", `--user-data-dir=${profile}`];
@@ -130,7 +130,7 @@ async function openWithFullStorage(mode) {
   await send("Emulation.setDeviceMetricsOverride", screen);
   const features = [{ name: "prefers-color-scheme", value: mode }];
   await send("Emulation.setEmulatedMedia", { features });
-  await send("Page.navigate", { url: `http://127.0.0.1:${process.env.PORT}/` });
+  await send("Page.navigate", { url: `http://127.0.0.1:${server.address().port}/` });
   await hover("Let it in");
   await inPage(() => {
     for (let size = 1 << 23, key = 0; size > 0;) {
