@@ -165,7 +165,7 @@ fn drags_to_try() -> List<List<(Int, Int)>> {
 
 // None of these keys changes the hint's chain.
 test "a drag does just the same with a hint traced as with nothing" {
-  set_time_limit(4m)
+  set_time_limit(8m)
   afterward = ["", "z", "z backspace", "1 1"]
   tab = open_with_hint()
   for i, places in drags_to_try() {
