@@ -9,6 +9,8 @@ import ./picture/layout { Layout, Point, horizon_y, place_in }
 import ./picture/town
 import ./rules/shift { Shift }
 
+const save_key = "shift"
+
 pub const face: List<(Int, Int)> = [(7, 1), (8, 1), (8, 2), (8, 3)]
 pub const oasis: List<(Int, Int)> = [(1, 1), (2, 1), (2, 2), (3, 1), (4, 1)]
 
@@ -25,8 +27,24 @@ pub fn open_game() -> BrowserTab {
 pub fn open_at(shift: Shift) -> BrowserTab {
   tab = open_game()
   tab.resize(390, 600)
-  tab.store(:local, "shift", json.encode(shift))
+  save_night(tab, shift)
   tab
+}
+
+// The page takes these for another tab's saves. One that isn't heard is one that it slept through.
+pub fn save_night(tab: BrowserTab, shift: Shift, is_heard: Bool = true) {
+  save_text(tab, json.encode(shift), is_heard: is_heard)
+}
+
+pub fn save_text(tab: BrowserTab, text: Str, is_heard: Bool = true) {
+  tab.store(:local, save_key, text, is_heard: is_heard)
+}
+
+// The page goes back to the start of the day's swarm.
+pub fn clear_save(tab: BrowserTab) { tab.store(:local, save_key, none) }
+
+pub fn saved_night(tab: BrowserTab) -> Shift? {
+  json.decode<Shift>(try tab.stored(:local, save_key))
 }
 
 pub fn canvas() -> Text { css("canvas") }

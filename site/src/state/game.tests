@@ -1,6 +1,8 @@
 import json
 import test_tabs { css, open_blank_tab, wait }
-import ../playing { drag, face, oasis, open_game, piles, readout, tap, type_keys }
+import ../playing {
+  drag, face, oasis, open_game, piles, readout, save_night, save_text, saved_night, tap, type_keys,
+}
 import ../rules/grid { Cell }
 
 with test_tabs
@@ -18,10 +20,10 @@ test "two tabs play one night, and a move in one lets go of the other's chain" {
 // A tab that's frozen, or in the browser's back and forward cache, misses what the others save.
 test "a tab that has been asleep doesn't undo what was played in another" {
   tab = open_game()
-  further_on = json.encode(Shift { tide: :neap, seed: 20270301, moves: [:wait, :wait, :wait] })
-  tab.store(:local, "shift", further_on, is_heard: false)
+  further_on = Shift { tide: :neap, seed: 20270301, moves: [:wait, :wait, :wait] }
+  save_night(tab, further_on, is_heard: false)
   tab.click("Shut pump 1")
-  expect tab.stored(:local, "shift") == further_on and tab.is_visible("21 waves left")
+  expect saved_night(tab) == further_on and tab.is_visible("21 waves left")
 }
 
 type Act = lift | let_wave_in | switch_pump | hint | wait_for_storm | new_night
@@ -34,8 +36,8 @@ test "whatever a tab that's behind does, it saves nothing and catches up" {
   tab = open_game()
   tab.resize(390, 600)
   for act in Act.all {
-    tab.store(:local, "shift", json.encode(seen))
-    tab.store(:local, "shift", json.encode(unseen), is_heard: false)
+    save_night(tab, seen)
+    save_night(tab, unseen, is_heard: false)
     match act {
       :lift => {
         type_keys(tab, "tree")
@@ -51,7 +53,7 @@ test "whatever a tab that's behind does, it saves nothing and catches up" {
       }
     }
 
-    expect (act, tab.stored(:local, "shift")) == (act, some(json.encode(unseen)))
+    expect (act, saved_night(tab)) == (act, some(unseen))
     expect tab.texts(css(".ledger b"))[0] == "{unseen.replay().bay.arrived}"
     expect tab.count(css(".word")) == 0
   }
@@ -64,7 +66,7 @@ test "a save that's been tampered with can't break a rule" {
   // The first is unreadable. The second lifts RID from three jellyfish that don't touch.
   rid = [Cell { lane: 4, row: 0 }, Cell { lane: 0, row: 1 }, Cell { lane: 4, row: 2 }]
   cheat = json.encode(Shift { tide: :neap, seed: 20270301, moves: [:lift(rid)] })
-  tab.store(:local, "shift", each(`{"tide":"neap","seed":-4}`, cheat))
+  save_text(tab, each(`{"tide":"neap","seed":-4}`, cheat))
   tab.visit("/")
   expect tab.texts(css(".ledger b")) == ["39", "3", "36", "0"]
 }

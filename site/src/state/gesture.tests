@@ -1,8 +1,8 @@
-import json
 import random
 import test_tabs { BrowserTab, wait }
 import ../playing {
-  canvas, drag, face, hold, open_at, open_game, painted, pixel_of, point_to, readout, tap,
+  canvas, drag, face, hold, open_at, open_game, painted, pixel_of, point_to, readout, save_night,
+  saved_night, tap,
 }
 import ../rules/search
 import ../rules/shift { Shift }
@@ -124,14 +124,14 @@ test "a tap on a hint begins a new chain, unless it's on the last jellyfish, whi
 }
 
 fn begin_again(tab: BrowserTab, keys: Str) {
-  tab.store(:local, "shift", json.encode(stealer_night))
+  save_night(tab, stealer_night)
   tab.press("escape")
   for key in keys.words() { tab.press(key) }
 }
 
 // Every jellyfish that has been lifted.
 fn lifted(tab: BrowserTab) -> List<(Int, Int)> {
-  saved = json.decode<Shift>(tab.stored(:local, "shift") else panic("the night wasn't saved"))
+  saved = saved_night(tab) else panic("the night wasn't saved")
   saved.moves.flat_map(move => match move {
     :lift(cells) => cells.map(cell => (Int(cell.lane), Int(cell.row)))
     else => []

@@ -1,7 +1,6 @@
 // What the page shows for a hint when the town is nearly out of patience.
-import json
 import test_tabs { BrowserTab, becomes_true, css }
-import ../playing { call_board, open_at, piles, readout, shown, type_keys }
+import ../playing { call_board, open_at, piles, readout, saved_night, shown, type_keys }
 import ../rules/sample_nights { after }
 import ../rules/shift { Shift }
 
@@ -63,7 +62,7 @@ test "a hint judges each of a word's chains by itself" {
   expect ask_for_hint(tab) == "DEDUCES +350, 3 → 1"
   tab.press("enter")
   expect figures(tab) == ["17 waves left", "1", "350"]
-  saved = json.decode<Shift>(tab.stored(:local, "shift") else panic("the night wasn't saved"))
+  saved = saved_night(tab) else panic("the night wasn't saved")
   expect saved.moves.last() is some(:lift(chain)) and chain.last()?.lane == 0
 }
 

@@ -1,7 +1,9 @@
-import json
 import random
 import test_tabs { BrowserTab, becomes_true, css, wait }
-import ../playing { face, open_at, open_game, painted, readout, shown, tap, type_keys }
+import ../playing {
+  clear_save, face, open_at, open_game, painted, readout, save_night, saved_night, shown, tap,
+  type_keys,
+}
 import ../rules/sample_nights { after }
 import ../rules/search
 import ../rules/shift { Shift }
@@ -190,7 +192,7 @@ test "typing FACE with any slips and corrections is like editing a line of text"
     var strokes = List<Stroke>()
     for _ in 0..rng.below(13) { strokes.push(Stroke.all[rng.below(Stroke.all.size)]) }
     expect_to_edit_like_text(tab, "face"[..rng.below(5)], strokes)
-    tab.store(:local, "shift", none)
+    clear_save(tab)
   }
 }
 
@@ -264,7 +266,7 @@ fn open_late_night() -> BrowserTab {
   }
 
   tab = open_game()
-  tab.store(:local, "shift", json.encode(shift))
+  save_night(tab, shift)
   tab
 }
 
@@ -283,7 +285,7 @@ test "the down arrow scrolls the words lifted, and lets no wave in" {
 test "wherever Tab stops to scroll, the keys that scroll make no move" {
   set_time_limit(2m)
   tab = open_late_night()
-  saved = tab.stored(:local, "shift")
+  saved = saved_night(tab)
   var scrollers = 0
   tab.focus("How to play")
   while not tab.is_focused("Let it in") {
@@ -292,7 +294,7 @@ test "wherever Tab stops to scroll, the keys that scroll make no move" {
     scrollers += 1
     for key in ["down", "up", "space", "pagedown", "pageup", "end", "home"] {
       tab.press(key)
-      expect (key, tab.stored(:local, "shift") == saved) == (key, true)
+      expect (key, saved_night(tab) == saved) == (key, true)
     }
   }
 
@@ -342,7 +344,7 @@ test "a hint costs nothing when there's no word to find" {
   var shift = Shift { tide: :neap, seed: 44 }
   while search.best_word(shift.replay()) is some(chain) { shift.moves.push(:lift(chain)) }
   tab = open_game()
-  tab.store(:local, "shift", json.encode(shift))
+  save_night(tab, shift)
   tab.click("Hint, 3 left")
   expect readout(tab) == "There's no word to find. Let the next wave in."
   expect tab.is_visible("Hint, 3 left")

@@ -1,5 +1,5 @@
 import test_tabs { BrowserTab, wait }
-import ../playing { expect_no_surprise, open_game, type_keys }
+import ../playing { clear_save, expect_no_surprise, open_game, type_keys }
 
 with test_tabs
 
@@ -24,7 +24,7 @@ test "a wave that the player lets in does just what was forecast" {
   tab.resize(390, 600)
   for control in Control.all {
     for keys in ["1", "fac", "face", "9oasis"] {
-      tab.store(:local, "shift", none)
+      clear_save(tab)
       tab.press("escape")
       type_keys(tab, keys)
       expect_no_surprise(tab, () => work(tab, control))

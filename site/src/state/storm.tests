@@ -1,7 +1,7 @@
-import json
 import test_tabs { BrowserTab, becomes_true, css, wait }
 import ../playing {
-  expect_no_surprise, hold, open_at, open_game, piles, point_to, readout, tap, type_keys,
+  expect_no_surprise, hold, open_at, open_game, piles, point_to, readout, save_night, saved_night,
+  tap, type_keys,
 }
 import ../rules/night { Move }
 import ../rules/sample_nights { sisals_called }
@@ -220,10 +220,10 @@ test "a tab that catches up as its clock runs out has time to see the new foreca
   set_time_limit(2m)
   tab = open_third_wave()
   trace_by(tab, each(Tracing.nothing, Tracing.keys))
-  unseen = json.encode(Shift { ..after_waits(2), moves: [:wait, :wait, :switch_pump(3)] })
-  tab.store(:local, "shift", unseen, is_heard: false)
+  unseen = Shift { ..after_waits(2), moves: [:wait, :wait, :switch_pump(3)] }
+  save_night(tab, unseen, is_heard: false)
   wait(29s)
-  expect tab.stored(:local, "shift") == unseen
+  expect saved_night(tab) == unseen
   expect_no_surprise(tab, () => wait(3s))
   expect waves_left(tab) == "21 waves left"
 }

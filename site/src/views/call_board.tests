@@ -1,8 +1,7 @@
-import json
 import test_tabs { BrowserTab, css, wait }
 import ../picture/layout { Point, horizon_y }
 import ../playing {
-  call_board, canvas, landings, layout_of, open_at, open_game, readout, type_keys,
+  call_board, canvas, landings, layout_of, open_at, open_game, readout, save_night, type_keys,
 }
 import ../rules/sample_nights { after, ground_called, sisals_called }
 import ../rules/shift { Shift }
@@ -121,7 +120,7 @@ test "a call fits any screen, covers neither the town nor the bay, and doesn't m
   picture = tab.bounding_box(canvas())
 
   // The first has the tip, and the second is urgent.
-  tab.store(:local, "shift", json.encode(ground_called(each("", "2 . ."))))
+  save_night(tab, ground_called(each("", "2 . .")))
   wait(1s)
   expect tab.bounding_box(canvas()) == picture and not tab.overflows_horizontally(css("html"))
 

@@ -1,7 +1,6 @@
-import json
 import test_tabs { BrowserTab, css, role, wait }
 import ../playing {
-  dark_districts, drag, face, oasis, open_at, open_game, piles, readout, type_keys,
+  dark_districts, drag, face, oasis, open_at, open_game, piles, readout, save_night, type_keys,
 }
 import ../rules/night { Move }
 import ../rules/sample_nights { ground_called, sisals_called }
@@ -61,7 +60,7 @@ test "dawn adds the patience that's left to the words" {
   }
 
   tab = open_game()
-  tab.store(:local, "shift", json.encode(shift))
+  save_night(tab, shift)
   expect tab.is_visible("1 wave left")
   type_keys(tab, "12")
   tab.press("down")

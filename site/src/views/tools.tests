@@ -1,5 +1,5 @@
 import test_tabs { css }
-import ../playing { drag, face, open_game }
+import ../playing { drag, face, open_game, saved_night }
 
 with test_tabs
 
@@ -16,12 +16,12 @@ test "no tool costs the night, however often its key is pressed" {
   tab = open_game()
   drag(tab, face)
   tab.resize(390, 600)
-  saved = tab.stored(:local, "shift")
+  saved = saved_night(tab)
   for tool in 1..=tab.count(css(".tools button")) {
     for key in ["enter", "space"] {
       tab.focus(css(".tools button:nth-child({tool})"))
       for _ in 0..3 { tab.press(key) }
-      expect (tool, key, tab.stored(:local, "shift")) == (tool, key, saved)
+      expect (tool, key, saved_night(tab)) == (tool, key, saved)
       tab.press("escape")
     }
   }

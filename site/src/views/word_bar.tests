@@ -1,7 +1,6 @@
-import json
 import random
 import test_tabs { BrowserTab, css, role, wait }
-import ../playing { canvas, open_at, readout, type_keys }
+import ../playing { canvas, clear_save, open_at, readout, save_night, saved_night, type_keys }
 import ../rules/sample_nights { after }
 import ../rules/shift { Shift }
 
@@ -38,16 +37,16 @@ test "a double click or tap only lets a hint go, and shows what waiting will cos
 }
 
 // Everything that a press could change, down to where the next Enter would go.
-data Outcome { saved: Text?, shown: List<Text>, has_dialog: Bool, is_bay_focused: Bool }
+data Outcome { saved: Shift?, shown: List<Text>, has_dialog: Bool, is_bay_focused: Bool }
 
 fn outcome_of(tab: BrowserTab, shift: Shift, keys: Str, press: fn()) -> Outcome {
-  tab.store(:local, "shift", none)
-  tab.store(:local, "shift", json.encode(shift))
+  clear_save(tab)
+  save_night(tab, shift)
   wait(1s)
   type_keys(tab, keys)
   press()
   Outcome {
-    saved: tab.stored(:local, "shift"),
+    saved: saved_night(tab),
     shown: gauges(tab) + [readout(tab)],
     has_dialog: tab.is_visible(role(:dialog)),
     is_bay_focused: tab.is_focused(canvas()),
@@ -89,8 +88,8 @@ test "a click counts just if none has for half a second, and a key always does" 
   tab = open_at(Shift(:neap, 105))
   var rng = random.new(1)
   for _ in 0..12 {
-    tab.store(:local, "shift", none)
-    tab.store(:local, "shift", json.encode(Shift { tide: :neap, seed: 105 }))
+    clear_save(tab)
+    save_night(tab, Shift { tide: :neap, seed: 105 })
     var since_counted = 1s, waves_left = 24, run = List<(Duration, Press)>()
     wait(since_counted)
     for _ in 0..6 {
