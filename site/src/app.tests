@@ -1,8 +1,7 @@
 import test_tabs { BoundingBox, BrowserTab, css, wait }
 import ./picture/layout { Point, drift_y, jelly_width }
 import ./playing { canvas, drag, face, layout_of, open_at, open_game, painted, readout }
-import ./rules/sample_nights { ground_called }
-import ./rules/shift { Shift }
+import ./rules/sample_nights { ground_called, without_calls }
 
 with test_tabs
 
@@ -56,7 +55,7 @@ const screens: List<(Int, Int)> = [
 // and the second has the longest.
 test "on any screen, the warning is in sight, and covers nothing that's played with or read" {
   set_time_limit(4m)
-  tab = open_at(each(Shift { tide: :neap, seed: 5 }, ground_called()))
+  tab = open_at(each(without_calls(:neap, 5), ground_called()))
   tab.set_storage_full(true)
   tab.click("Mute")
   tab.press("1")

@@ -1,7 +1,11 @@
-// The nights in which the tests meet a call.
+// The nights that tests begin from. `Shift(tide, seed)` is a new night, which has calls.
 import ./night { Move }
 import ./search
 import ./shift { Shift }
+import ./swarm { Seed, Tide }
+
+// A night as it was saved before there were calls. Every word in it lets a wave in.
+pub fn without_calls(tide: Tide, seed: Seed) -> Shift { Shift { tide, seed, has_calls: false } }
 
 // Plays on by a script. A digit switches that pump, a dot waits, and a word is lifted.
 pub fn after(start: Shift, script: Str) -> Shift {

@@ -12,7 +12,7 @@ test "a save is read back with every kind of move" {
 }
 
 test "a refused move is left out, and those after it still count" {
-  honest = Shift { tide: :spring, seed: 5, moves: [:lift(alders), :wait] }
+  honest = Shift { ..Shift(:spring, 5), moves: [:lift(alders), :wait] }
   tampered = Shift { ..honest, moves: [:lift(alders.reversed())] + honest.moves }
   expect tampered.replay() == honest.replay() and honest.replay().waves_landed == 2
 }
@@ -23,7 +23,7 @@ test "any night is the same after it's saved and read back" (shift: Shift) {
 
 // These were recorded from the game. If they change, so does every night that's in progress.
 test "each tide deals the swarm that it always has" {
-  openings = Tide.all.map(tide => pile_letters(Shift { tide, seed: 5 }.replay().bay).join(" "))
+  openings = Tide.all.map(tide => pile_letters(Shift(tide, 5).replay().bay).join(" "))
   expect openings == [
     "hllt eewii anrri itp ontt cat ssep aaed iche",
     "amb atd airt etn cog erig das llsc oni",

@@ -4,6 +4,7 @@ import ../playing {
   drag, face, oasis, open_game, piles, readout, save_night, save_text, saved_night, tap, type_keys,
 }
 import ../rules/grid { Cell }
+import ../rules/sample_nights { after }
 
 with test_tabs
 
@@ -20,7 +21,7 @@ test "two tabs play one night, and a move in one lets go of the other's chain" {
 // A tab that's frozen, or in the browser's back and forward cache, misses what the others save.
 test "a tab that has been asleep doesn't undo what was played in another" {
   tab = open_game()
-  further_on = Shift { tide: :neap, seed: 20270301, moves: [:wait, :wait, :wait] }
+  further_on = after(Shift(:neap, 20270301), ". . .")
   save_night(tab, further_on, is_heard: false)
   tab.click("Shut pump 1")
   expect saved_night(tab) == further_on and tab.is_visible("21 waves left")
@@ -31,8 +32,8 @@ type Act = lift | let_wave_in | switch_pump | hint | wait_for_storm | new_night
 // The night that the tab last saw is a storm, so that its clock can act too.
 test "whatever a tab that's behind does, it saves nothing and catches up" {
   set_time_limit(2m)
-  seen = Shift { tide: :storm, seed: 5, moves: [:wait] }
-  unseen = each(Shift { ..seen, moves: [:wait, :wait] }, Shift { tide: :spring, seed: 7 })
+  seen = after(Shift(:storm, 5), ".")
+  unseen = each(after(seen, "."), Shift(:spring, 7))
   tab = open_game()
   tab.resize(390, 600)
   for act in Act.all {
@@ -65,7 +66,7 @@ test "a save that's been tampered with can't break a rule" {
 
   // The first is unreadable. The second lifts RID from three jellyfish that don't touch.
   rid = [Cell { lane: 4, row: 0 }, Cell { lane: 0, row: 1 }, Cell { lane: 4, row: 2 }]
-  cheat = json.encode(Shift { tide: :neap, seed: 20270301, moves: [:lift(rid)] })
+  cheat = json.encode(Shift { ..Shift(:neap, 20270301), moves: [:lift(rid)] })
   save_text(tab, each(`{"tide":"neap","seed":-4}`, cheat))
   tab.visit("/")
   expect tab.texts(css(".ledger b")) == ["39", "3", "36", "0"]

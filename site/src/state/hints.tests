@@ -1,12 +1,10 @@
 // What the page shows for a hint when the town is nearly out of patience.
 import test_tabs { BrowserTab, becomes_true, css }
 import ../playing { call_board, open_at, piles, readout, saved_night, shown, type_keys }
-import ../rules/sample_nights { after }
+import ../rules/sample_nights { after, without_calls }
 import ../rules/shift { Shift }
 
 with test_tabs
-
-fn open_after_six_waits(start: Shift) -> BrowserTab { open_at(after(start, ". . . . . .")) }
 
 fn ask_for_hint(tab: BrowserTab) -> Text {
   tab.press("?")
@@ -25,14 +23,14 @@ test "with patience to spare, a hint is the word with the most points" {
 }
 
 test "a hint passes over a word that would lose the night" {
-  tab = open_after_six_waits(Shift(:neap, 105))
+  tab = open_at(after(Shift(:neap, 105), ". . . . . ."))
   expect ask_for_hint(tab) == "TEENIER +350, 2 → 1"
   tab.click("Lift")
   expect figures(tab) == ["17 waves left", "1", "350"]
 }
 
 test "the word that a hint passed over can still be lifted" {
-  tab = open_after_six_waits(Shift(:neap, 105))
+  tab = open_at(after(Shift(:neap, 105), ". . . . . ."))
   tab.press("?")
   tab.press("escape")
   type_keys(tab, "dungeon")
@@ -42,7 +40,7 @@ test "the word that a hint passed over can still be lifted" {
 }
 
 test "a hint counts a call that's about to lapse" {
-  tab = open_after_six_waits(Shift(:neap, 14))
+  tab = open_at(after(Shift(:neap, 14), ". . . . . ."))
   expect call_board(tab)[0].contains("PATCH") and call_board(tab)[1].starts_with("Lapses in 1 wave")
   type_keys(tab, "opposes")
   expect shown(tab) == "OPPOSES +700, 3 → 0"
@@ -50,12 +48,12 @@ test "a hint counts a call that's about to lapse" {
 }
 
 test "a hint keeps the lights on in a night from before there were calls" {
-  tab = open_after_six_waits(Shift { tide: :neap, seed: 14 })
+  tab = open_at(after(without_calls(:neap, 14), ". . . . . ."))
   expect ask_for_hint(tab) is "CANTEENS +480, 3 → 1" | "PLAINEST +480, 3 → 1"
 }
 
 test "a hint judges each of a word's chains by itself" {
-  tab = open_after_six_waits(Shift(:neap, 38))
+  tab = open_at(after(Shift(:neap, 38), ". . . . . ."))
   type_keys(tab, "deduces")
   tab.press("right")
   expect shown(tab) == "DEDUCES +700, 3 → 0"
@@ -68,7 +66,7 @@ test "a hint judges each of a word's chains by itself" {
 
 test "a hint that's paid for follows the pumps, and moves nothing" {
   set_time_limit(2m)
-  tab = open_after_six_waits(Shift(:spring, 56))
+  tab = open_at(after(Shift(:spring, 56), ". . . . . ."))
   before = piles(tab)
   expect ask_for_hint(tab) == "TINKLED +700, 6 → 1" and tab.is_visible("Hint, 2 left")
   tab.click("Shut pump 7")
@@ -82,7 +80,7 @@ test "a hint that's paid for follows the pumps, and moves nothing" {
 
 test "a storm's clock lifts the hinted answer, and not the word that scores more" {
   set_time_limit(2m)
-  tab = open_after_six_waits(Shift(:storm, 57))
+  tab = open_at(after(Shift(:storm, 57), ". . . . . ."))
   type_keys(tab, "decibel")
   expect shown(tab) == "DECIBEL +700, 3 → 0"
   expect ask_for_hint(tab) == "REEDS +650, 3 → 4"
@@ -93,7 +91,7 @@ test "a storm's clock lifts the hinted answer, and not the word that scores more
 
 test "when every word would lose the night, a hint is the best, until starting pumps saves one" {
   set_time_limit(2m)
-  tab = open_after_six_waits(Shift(:neap, 105))
+  tab = open_at(after(Shift(:neap, 105), ". . . . . ."))
   type_keys(tab, "123456789")
   expect ask_for_hint(tab) == "DUNGEON +700, 2 → 0" and tab.is_visible("Hint, 2 left")
   type_keys(tab, "123456789")

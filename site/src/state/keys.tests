@@ -4,7 +4,7 @@ import ../playing {
   clear_save, face, open_at, open_game, painted, readout, save_night, saved_night, shown, tap,
   type_keys,
 }
-import ../rules/sample_nights { after }
+import ../rules/sample_nights { after, without_calls }
 import ../rules/search
 import ../rules/shift { Shift }
 
@@ -258,9 +258,10 @@ test "Enter lifts the word after a pump has been clicked, but presses a pump tha
   expect readout(tab) == "FACE lifted for 80."
 }
 
-// So many words have been lifted that their list has to be scrolled.
+// So many words have been lifted that their list has to be scrolled. With no calls, each of them
+// has let a wave in.
 fn open_late_night() -> BrowserTab {
-  var shift = Shift { tide: :neap, seed: 20270301 }
+  var shift = without_calls(:neap, 20270301)
   for _ in 0..22 {
     shift.moves.push(:lift(search.best_word(shift.replay()) else panic("it has words")))
   }
@@ -339,9 +340,9 @@ test "a hint that wasn't used has to be paid for again after a wave" {
   expect tab.count(css(".word")) == 1 and tab.is_visible("Hint, 1 left")
 }
 
-// Lifting the best word each time leaves this swarm with none after seven waves.
+// With no calls, lifting the best word each time leaves this swarm with none after seven waves.
 test "a hint costs nothing when there's no word to find" {
-  var shift = Shift { tide: :neap, seed: 44 }
+  var shift = without_calls(:neap, 44)
   while search.best_word(shift.replay()) is some(chain) { shift.moves.push(:lift(chain)) }
   tab = open_game()
   save_night(tab, shift)

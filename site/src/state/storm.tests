@@ -3,9 +3,7 @@ import ../playing {
   expect_no_surprise, hold, open_at, open_game, piles, point_to, readout, save_night, saved_night,
   tap, type_keys,
 }
-import ../rules/night { Move }
-import ../rules/sample_nights { sisals_called }
-import ../rules/shift { Shift }
+import ../rules/sample_nights { after, sisals_called, without_calls }
 
 with test_tabs
 
@@ -70,15 +68,14 @@ test "two tabs whose clocks run out together let in one wave, and not two" {
   expect piles(first) == piles(second)
 }
 
-fn after_waits(waits: Size) -> Shift {
-  Shift { tide: :storm, seed: 5, moves: List.filled(waits, Move.wait) }
-}
+// This night has no calls, so that no lapse adds to what the clock's waves cost.
+const quiet_storm = without_calls(:storm, 5)
 
 // F, A and X are drifting, and a capital is golden.
 //
 //     lane  0      1      2      3     4     5      6     7      8
 //           Ipima  rdrse  arcsa  tuib  raPe  sassi  ercl  teehs  tbter
-fn open_third_wave() -> BrowserTab { open_at(after_waits(2)) }
+fn open_third_wave() -> BrowserTab { open_at(after(quiet_storm, ". .")) }
 
 const tree: List<(Int, Int)> = [(7, 0), (6, 1), (7, 1), (7, 2)]
 
@@ -119,7 +116,7 @@ fn figures(tab: BrowserTab) -> List<Text> {
 
 test "the town survives the clock if the gauge says that it will" {
   set_time_limit(2m)
-  tab = open_at(after_waits(6))
+  tab = open_at(after(quiet_storm, ". . . . . ."))
   type_keys(tab, "parcels")
   expect tab.texts(css(".patience p")) == ["3 → 1"]
   wait(16s)
@@ -206,7 +203,7 @@ fn trace_by(tab: BrowserTab, tracing: Tracing) {
 // After six waits every screen is blocked, so a wait ends the night. After two, a pump is shut.
 test "a wave that the clock lets in does just what was forecast" {
   set_time_limit(4m)
-  shift = each(after_waits(6), Shift { ..after_waits(2), moves: [:wait, :wait, :switch_pump(3)] })
+  shift = each(after(quiet_storm, ". . . . . ."), after(quiet_storm, ". . 4"))
   tracing = each(Tracing.all)
   tab = open_at(shift)
   trace_by(tab, tracing)
@@ -220,7 +217,7 @@ test "a tab that catches up as its clock runs out has time to see the new foreca
   set_time_limit(2m)
   tab = open_third_wave()
   trace_by(tab, each(Tracing.nothing, Tracing.keys))
-  unseen = Shift { ..after_waits(2), moves: [:wait, :wait, :switch_pump(3)] }
+  unseen = after(quiet_storm, ". . 4")
   save_night(tab, unseen, is_heard: false)
   wait(29s)
   expect saved_night(tab) == unseen

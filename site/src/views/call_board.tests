@@ -3,7 +3,7 @@ import ../picture/layout { Point, horizon_y }
 import ../playing {
   call_board, canvas, landings, layout_of, open_at, open_game, readout, save_night, type_keys,
 }
-import ../rules/sample_nights { after, ground_called, sisals_called }
+import ../rules/sample_nights { after, ground_called, sisals_called, without_calls }
 import ../rules/shift { Shift }
 
 with test_tabs
@@ -34,7 +34,7 @@ test "a call comes with the fourth wave, and is the same after a reload and in a
 
 test "a night that's begun after one without calls has them" {
   set_time_limit(2m)
-  tab = open_at(Shift { tide: :neap, seed: 5 })
+  tab = open_at(without_calls(:neap, 5))
   tab.click("New night")
   tab.click("Neap tide")
   lift(tab, "face insides leaned moths")

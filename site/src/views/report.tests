@@ -3,9 +3,8 @@ import ../playing {
   dark_districts, drag, face, oasis, open_at, open_game, piles, readout, save_night, type_keys,
 }
 import ../rules/night { Move }
-import ../rules/sample_nights { ground_called, sisals_called }
+import ../rules/sample_nights { ground_called, sisals_called, without_calls }
 import ../rules/search
-import ../rules/shift { Shift }
 
 with test_tabs
 
@@ -50,9 +49,10 @@ test "a night with no words is reported, and then nothing can be played" {
   expect tab.is_visible(role(:dialog))
 }
 
+// With no calls, 23 moves let in 23 waves, and the last wave costs just its shut pumps.
 test "dawn adds the patience that's left to the words" {
   set_time_limit(2m)
-  var shift = Shift { tide: :neap, seed: 5 }
+  var shift = without_calls(:neap, 5)
   for _ in 0..23 {
     shift.moves.push(
       if search.best_word(shift.replay()) is some(chain) { :lift(chain) } else { Move.wait }

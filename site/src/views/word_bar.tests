@@ -1,7 +1,7 @@
 import random
 import test_tabs { BrowserTab, css, role, wait }
 import ../playing { canvas, clear_save, open_at, readout, save_night, saved_night, type_keys }
-import ../rules/sample_nights { after }
+import ../rules/sample_nights { after, without_calls }
 import ../rules/shift { Shift }
 
 with test_tabs
@@ -82,6 +82,7 @@ test "whatever a single click does, a double click does just that" {
 type Press = click | tap | down_key | enter_on_button
 
 // The runs are drawn here, so that they can share a tab. No sum of the gaps is near half a second.
+// Their night has no calls, which would only add a search to each run.
 test "a click counts just if none has for half a second, and a key always does" {
   set_time_limit(4m)
   gaps = [0ms, 200ms, 400ms, 600ms]
@@ -89,7 +90,7 @@ test "a click counts just if none has for half a second, and a key always does" 
   var rng = random.new(1)
   for _ in 0..12 {
     clear_save(tab)
-    save_night(tab, Shift { tide: :neap, seed: 105 })
+    save_night(tab, without_calls(:neap, 105))
     var since_counted = 1s, waves_left = 24, run = List<(Duration, Press)>()
     wait(since_counted)
     for _ in 0..6 {
