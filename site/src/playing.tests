@@ -43,6 +43,12 @@ pub fn save_text(tab: BrowserTab, text: Str, is_heard: Bool = true) {
 // The page goes back to the start of the day's swarm.
 pub fn clear_save(tab: BrowserTab) { tab.store(:local, save_key, none) }
 
+// This lets any chain go, even if that night is the one that's already saved.
+pub fn restart_at(tab: BrowserTab, shift: Shift) {
+  clear_save(tab)
+  save_night(tab, shift)
+}
+
 pub fn saved_night(tab: BrowserTab) -> Shift? {
   json.decode<Shift>(try tab.stored(:local, save_key))
 }
@@ -131,6 +137,13 @@ pub fn dark_districts(tab: BrowserTab) -> List<Int> {
   })
 }
 
+// Presses each character's key, or the key that's named in angle brackets, as in "face <enter> 12".
 pub fn type_keys(tab: BrowserTab, keys: Str) {
-  for key in keys.chars { tab.press("{key}") }
+  for run in keys.words() {
+    if run.strip_prefix("<")?.strip_suffix(">") is some(name) {
+      tab.press(name)
+    } else {
+      for key in run.chars { tab.press("{key}") }
+    }
+  }
 }

@@ -1,8 +1,8 @@
 import random
 import test_tabs { BrowserTab, wait }
 import ../playing {
-  canvas, drag, face, hold, open_at, open_game, painted, pixel_of, point_to, readout, save_night,
-  saved_night, tap,
+  canvas, drag, face, hold, open_at, open_game, painted, pixel_of, point_to, readout, restart_at,
+  saved_night, tap, type_keys,
 }
 import ../rules/search
 import ../rules/shift { Shift }
@@ -123,12 +123,6 @@ test "a tap on a hint begins a new chain, unless it's on the last jellyfish, whi
   expect readout(tab) == shown
 }
 
-fn begin_again(tab: BrowserTab, keys: Str) {
-  save_night(tab, stealer_night)
-  tab.press("escape")
-  for key in keys.words() { tab.press(key) }
-}
-
 // Every jellyfish that has been lifted.
 fn lifted(tab: BrowserTab) -> List<(Int, Int)> {
   saved = saved_night(tab) else panic("the night wasn't saved")
@@ -166,11 +160,12 @@ fn drags_to_try() -> List<List<(Int, Int)>> {
 // None of these keys changes the hint's chain.
 test "a drag does just the same with a hint traced as with nothing" {
   set_time_limit(8m)
-  afterward = ["", "z", "z backspace", "1 1"]
+  afterward = ["", "z", "z <backspace>", "11"]
   tab = open_with_hint()
   for i, places in drags_to_try() {
     outcomes = ["", "? {afterward[i % afterward.size]}"].map(keys => {
-      begin_again(tab, keys)
+      restart_at(tab, stealer_night)
+      type_keys(tab, keys)
       drag(tab, places)
       (readout(tab), lifted(tab))
     })
@@ -182,12 +177,13 @@ test "a drag does just the same with a hint traced as with nothing" {
 test "whatever key is pressed during a drag, a hint gets no other jellyfish lifted" {
   set_time_limit(4m)
   tab = open_with_hint()
-  for (before, key) in [("?", "?"), ("?", "s"), ("?", "right"), ("?", "backspace"), ("", "?")] {
+  for (before, key) in [("?", "?"), ("?", "s"), ("?", "<right>"), ("?", "<backspace>"), ("", "?")] {
     for places in [tile, roiled] {
       for pause in [1, places.size] {
-        begin_again(tab, before)
+        restart_at(tab, stealer_night)
+        type_keys(tab, before)
         hold(tab, places[..pause])
-        tab.press(key)
+        type_keys(tab, key)
         for place in places[pause..] { point_to(tab, place) }
         tab.pointer_up()
         strays = lifted(tab).filter(place => not places.has(place))
@@ -211,8 +207,9 @@ test "a pump can be switched in the middle of a drag that began on a hint" {
 test "a hint that the player has changed, or traced for themselves, is cut back or continued" {
   set_time_limit(2m)
   tab = open_with_hint()
-  for keys in ["? backspace", "? backspace r", "? escape s t e a l e r"] {
-    begin_again(tab, keys)
+  for keys in ["? <backspace>", "? <backspace> r", "? <escape> stealer"] {
+    restart_at(tab, stealer_night)
+    type_keys(tab, keys)
     drag(tab, tile)
     expect (keys, readout(tab)) == (keys, "STILE lifted for 300.")
   }

@@ -52,14 +52,12 @@ test "typing FARCE doesn't lift FACE" {
 // There's no Z on the screens, and each run of keys that follows the word leaves it as it was.
 test "the first Enter lifts no word from which a letter was left out" {
   set_time_limit(4m)
-  afterward: List<List<Text>> = [[], ["1", "1"], ["right"], ["backspace", "e"]]
+  afterward = ["", "11", "<right>", "<backspace> e"]
   tab = open_game()
   tab.resize(390, 600)
   for typed in ["facez", "faczez", "facze", "fzace", "zface"] {
     for keys in afterward {
-      type_keys(tab, typed)
-      for key in keys { tab.press(key) }
-      tab.press("enter")
+      type_keys(tab, "{typed} {keys} <enter>")
       expect (typed, keys, readout(tab)) == (typed, keys, "FACE +80")
       tab.press("escape")
     }
@@ -70,21 +68,13 @@ test "a refused letter is forgotten once the word is begun again" {
   set_time_limit(2m)
   tab = open_game()
   type_keys(tab, "fz")
-  match each("escape", "backspace backspace", "?", "tap") {
+  match each("<escape> face", "<backspace> <backspace> face", "?", "tap") {
     "tap" => tap(tab, face)
-    "?" => tab.press("?")
-    keys => {
-      press_all(tab, keys)
-      type_keys(tab, "face")
-    }
+    keys => type_keys(tab, keys)
   }
 
   tab.press("enter")
   expect tab.count(css(".hauls li")) == 1
-}
-
-fn press_all(tab: BrowserTab, keys: Str) {
-  for key in keys.words() { tab.press(key) }
 }
 
 // Presses Enter until FACE is lifted, and returns how often that was.
@@ -123,19 +113,19 @@ test "Backspace goes back through the letters in the order they were typed" {
 test "it takes a second Enter just while a refused letter remains" {
   set_time_limit(2m)
   (keys, enters) = each(
-    ("f a z z backspace backspace c e", 1),
-    ("f a z z backspace c e", 2),
-    ("f a z c e backspace e", 2),
-    ("z backspace f a c e", 1),
-    ("z f backspace f a c e", 2),
-    ("f a c e d enter backspace", 1),
-    ("f a c e d enter z", 2),
-    ("f a c e d enter z backspace", 1),
+    ("fazz <backspace> <backspace> ce", 1),
+    ("fazz <backspace> ce", 2),
+    ("fazce <backspace> e", 2),
+    ("z <backspace> face", 1),
+    ("zf <backspace> face", 2),
+    ("faced <enter> <backspace>", 1),
+    ("faced <enter> z", 2),
+    ("faced <enter> z <backspace>", 1),
   )
 
   tab = open_game()
   tab.resize(390, 600)
-  press_all(tab, keys)
+  type_keys(tab, keys)
   expect enters_to_lift_face(tab) == enters
 }
 

@@ -92,7 +92,7 @@ test "a letter isn't said to be missing once the storm has brought it in" {
 test "nothing that was said about one wave is left up after the next" {
   set_time_limit(2m)
   tab = open_third_wave()
-  for key in each("x", "r x", "r enter", "? down").words() { tab.press(key) }
+  type_keys(tab, each("x", "rx", "r <enter>", "? <down>"))
   expect tab.count(css(".complaint")) == 1
   wait(16s)
   expect waves_left(tab) == "21 waves left" and tab.count(css(".complaint")) == 0

@@ -10,22 +10,15 @@ with test_tabs
 
 const tip = "Shutting a pump can steer the missing letters in."
 
-fn lift(tab: BrowserTab, words: Str) {
-  for word in words.words() {
-    type_keys(tab, word)
-    tab.press("enter")
-  }
-}
-
 // The waves that are left, the patience and the score.
 fn figures(tab: BrowserTab) -> List<Text> { tab.texts(css(".night span, .patience p, .score p")) }
 
 test "a call comes with the fourth wave, and is the same after a reload and in another tab" {
   set_time_limit(2m)
   (tab, other) = (open_game(), open_game())
-  lift(tab, "face insides leaned")
+  type_keys(tab, "face <enter> insides <enter> leaned <enter>")
   expect call_board(tab).is_empty()
-  lift(tab, "moths")
+  type_keys(tab, "moths <enter>")
   called: List<Text> = ["The Fish Market calls for GROUND +500", "Lapses in 3 waves. {tip}"]
   expect call_board(tab) == called and call_board(other) == called
   tab.reload()
@@ -37,7 +30,7 @@ test "a night that's begun after one without calls has them" {
   tab = open_at(without_calls(:neap, 5))
   tab.click("New night")
   tab.click("Neap tide")
-  lift(tab, "face insides leaned moths")
+  type_keys(tab, "face <enter> insides <enter> leaned <enter> moths <enter>")
   expect call_board(tab)[0] == "The Fish Market calls for GROUND +500"
 }
 

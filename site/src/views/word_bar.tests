@@ -1,6 +1,6 @@
 import random
 import test_tabs { BrowserTab, css, role, wait }
-import ../playing { canvas, clear_save, open_at, readout, save_night, saved_night, type_keys }
+import ../playing { canvas, open_at, readout, restart_at, saved_night, type_keys }
 import ../rules/sample_nights { after, without_calls }
 import ../rules/shift { Shift }
 
@@ -40,8 +40,7 @@ test "a double click or tap only lets a hint go, and shows what waiting will cos
 data Outcome { saved: Shift?, shown: List<Text>, has_dialog: Bool, is_bay_focused: Bool }
 
 fn outcome_of(tab: BrowserTab, shift: Shift, keys: Str, press: fn()) -> Outcome {
-  clear_save(tab)
-  save_night(tab, shift)
+  restart_at(tab, shift)
   wait(1s)
   type_keys(tab, keys)
   press()
@@ -89,8 +88,7 @@ test "a click counts just if none has for half a second, and a key always does" 
   tab = open_at(Shift(:neap, 105))
   var rng = random.new(1)
   for _ in 0..12 {
-    clear_save(tab)
-    save_night(tab, without_calls(:neap, 105))
+    restart_at(tab, without_calls(:neap, 105))
     var since_counted = 1s, waves_left = 24, run = List<(Duration, Press)>()
     wait(since_counted)
     for _ in 0..6 {
