@@ -87,8 +87,19 @@ pub fn tap(tab: BrowserTab, places: [(Int, Int)]) {
 
 pub fn readout(tab: BrowserTab) -> Text { tab.texts(css(".readout p:not(.tip)")).join("") }
 
-// The word that's traced, and the patience gauge.
-pub fn shown(tab: BrowserTab) -> Text { "{readout(tab)}, {tab.texts(css(".patience p")).join("")}" }
+pub fn waves_left(tab: BrowserTab) -> Text { tab.texts(css(".night span")).join("") }
+
+// The gauge reads "8 of 12", or "8 → 2" if the next move will change it.
+pub fn patience(tab: BrowserTab) -> Text { tab.texts(css(".patience p")).join("") }
+
+pub fn score(tab: BrowserTab) -> Text { tab.texts(css(".score p")).join("") }
+
+pub fn figures(tab: BrowserTab) -> List<Text> { [waves_left(tab), patience(tab), score(tab)] }
+
+pub fn ledger(tab: BrowserTab) -> Text { tab.texts(css(".ledger li")).join(", ") }
+
+// The word that's traced, and what it would do to the town's patience.
+pub fn shown(tab: BrowserTab) -> Text { "{readout(tab)}, {patience(tab)}" }
 
 pub fn call_board(tab: BrowserTab) -> List<Text> { tab.texts(css(".call-board [role=status] p")) }
 
@@ -118,11 +129,11 @@ pub fn landings(tab: BrowserTab) -> List<Text> { tab.texts(css(".landings li")) 
 // Expects that any wave which `act` lets in does just what the outlines and the gauge showed.
 pub fn expect_no_surprise(tab: BrowserTab, act: fn()) {
   (clock, outlined) = (tab.texts(css(".night p")), landings(tab))
-  patience = tab.count(css(".lamps .lit, .lamps .gaining"))
+  lamps = tab.count(css(".lamps .lit, .lamps .gaining"))
   act()
   if tab.texts(css(".night p")) == clock { return }
 
-  expect tab.texts(css(".patience strong")) == ["{patience}"]
+  expect tab.texts(css(".patience strong")) == ["{lamps}"]
   for screen, pile in piles(tab) {
     tops = outlined.filter_map(line => line.strip_suffix(" is heading for screen {screen + 1}"))
     expect pile.ends_with(tops.join(" "))

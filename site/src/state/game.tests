@@ -1,7 +1,8 @@
 import json
 import test_tabs { css, open_blank_tab, wait }
 import ../playing {
-  drag, face, oasis, open_game, piles, readout, save_night, save_text, saved_night, tap, type_keys,
+  drag, face, ledger, oasis, open_game, piles, readout, save_night, save_text, saved_night, tap,
+  type_keys,
 }
 import ../rules/grid { Cell }
 import ../rules/sample_nights { after }
@@ -55,7 +56,7 @@ test "whatever a tab that's behind does, it saves nothing and catches up" {
     }
 
     expect (act, saved_night(tab)) == (act, some(unseen))
-    expect tab.texts(css(".ledger b"))[0] == "{unseen.replay().bay.arrived}"
+    expect ledger(tab).starts_with("{unseen.replay().bay.arrived} arrived")
     expect tab.count(css(".word")) == 0
   }
 }
@@ -69,7 +70,7 @@ test "a save that's been tampered with can't break a rule" {
   cheat = json.encode(Shift { ..Shift(:neap, 20270301), moves: [:lift(rid)] })
   save_text(tab, each(`{"tide":"neap","seed":-4}`, cheat))
   tab.visit("/")
-  expect tab.texts(css(".ledger b")) == ["39", "3", "36", "0"]
+  expect ledger(tab) == "39 arrived, 3 drifting, 36 stuck, 0 rescued"
 }
 
 test "the game can still be played when nothing can be saved" {

@@ -1,6 +1,6 @@
 // What the page shows for a hint when the town is nearly out of patience.
 import test_tabs { BrowserTab, becomes_true, css }
-import ../playing { call_board, open_at, piles, readout, saved_night, shown, type_keys }
+import ../playing { call_board, figures, open_at, piles, readout, saved_night, shown, type_keys }
 import ../rules/sample_nights { after, without_calls }
 import ../rules/shift { Shift }
 
@@ -9,11 +9,6 @@ with test_tabs
 fn ask_for_hint(tab: BrowserTab) -> Text {
   tab.press("?")
   shown(tab)
-}
-
-// The waves that are left, the patience and the score.
-fn figures(tab: BrowserTab) -> List<Text> {
-  tab.texts(css(".night span, .patience strong, .score p"))
 }
 
 test "with patience to spare, a hint is the word with the most points" {
@@ -26,7 +21,7 @@ test "a hint passes over a word that would lose the night" {
   tab = open_at(after(Shift(:neap, 105), ". . . . . ."))
   expect ask_for_hint(tab) == "TEENIER +350, 2 → 1"
   tab.click("Lift")
-  expect figures(tab) == ["17 waves left", "1", "350"]
+  expect figures(tab) == ["17 waves left", "1 → 0", "350"]
 }
 
 test "the word that a hint passed over can still be lifted" {
@@ -36,7 +31,8 @@ test "the word that a hint passed over can still be lifted" {
   type_keys(tab, "dungeon")
   expect shown(tab) == "DUNGEON +700, 2 → 0"
   tab.press("enter")
-  expect readout(tab) == "Blackout at 00:20." and figures(tab) == ["17 waves left", "0", "700"]
+  expect readout(tab) == "Blackout at 00:20."
+    and figures(tab) == ["17 waves left", "0 of 12", "700"]
 }
 
 test "a hint counts a call that's about to lapse" {
@@ -59,7 +55,7 @@ test "a hint judges each of a word's chains by itself" {
   expect shown(tab) == "DEDUCES +700, 3 → 0"
   expect ask_for_hint(tab) == "DEDUCES +350, 3 → 1"
   tab.press("enter")
-  expect figures(tab) == ["17 waves left", "1", "350"]
+  expect figures(tab) == ["17 waves left", "1 → 0", "350"]
   saved = saved_night(tab) else panic("the night wasn't saved")
   expect saved.moves.last() is some(:lift(chain)) and chain.last()?.lane == 0
 }
@@ -85,7 +81,7 @@ test "a storm's clock lifts the hinted answer, and not the word that scores more
   expect shown(tab) == "DECIBEL +700, 3 → 0"
   expect ask_for_hint(tab) == "REEDS +650, 3 → 4"
   expect becomes_true(16s, () => readout(tab) != "REEDS +650")
-  expect figures(tab) == ["18 waves left", "4", "650"]
+  expect figures(tab) == ["18 waves left", "4 → 0", "650"]
   expect call_board(tab)[1] == "The call is answered, and no wave came in."
 }
 

@@ -1,7 +1,7 @@
 import test_tabs { BrowserTab, becomes_true, css, wait }
 import ../playing {
-  expect_no_surprise, hold, open_at, open_game, piles, point_to, readout, save_night, saved_night,
-  tap, type_keys,
+  expect_no_surprise, figures, hold, ledger, open_at, open_game, patience, piles, point_to, readout,
+  save_night, saved_night, score, tap, type_keys, waves_left,
 }
 import ../rules/sample_nights { after, sisals_called, without_calls }
 
@@ -14,8 +14,6 @@ fn open_storm() -> BrowserTab {
   tab.click("Storm")
   tab
 }
-
-fn waves_left(tab: BrowserTab) -> Text { tab.texts(css(".night span")).join("") }
 
 test "once the storm has begun, a wave comes every 15 seconds, and spares the chain" {
   set_time_limit(2m)
@@ -108,24 +106,21 @@ test "a storm's wave doesn't hide that a letter was left out of the word" {
   expect waves_left(tab) == "21 waves left" and readout(tab) == "TREE +80"
 }
 
-fn score(tab: BrowserTab) -> Text { tab.texts(css(".score p")).join("") }
-
-fn figures(tab: BrowserTab) -> List<Text> {
-  [waves_left(tab), score(tab)] + tab.texts(css(".patience strong, .ledger li"))
-}
-
 test "the town survives the clock if the gauge says that it will" {
   set_time_limit(2m)
   tab = open_at(after(quiet_storm, ". . . . . ."))
   type_keys(tab, "parcels")
-  expect tab.texts(css(".patience p")) == ["3 → 1"]
+  expect patience(tab) == "3 → 1"
   wait(16s)
   expected: List<Text> = [
-    "17 waves left", "700", "1", "60 arrived", "3 drifting", "50 stuck", "7 rescued",
+    "17 waves left",
+    "1 → 0",
+    "700",
+    "60 arrived, 3 drifting, 50 stuck, 7 rescued",
   ]
-  expect figures(tab) == expected
+  expect figures(tab) + [ledger(tab)] == expected
   tab.reload()
-  expect figures(tab) == expected
+  expect figures(tab) + [ledger(tab)] == expected
 }
 
 test "the clock lifts a traced word, with one wave, and starts again" {
@@ -229,9 +224,9 @@ test "the clock lifts a traced answer, lets no wave in, and starts again" {
   set_time_limit(2m)
   tab = open_at(sisals_called("8 ."))
   type_keys(tab, "sisals")
-  expect tab.texts(css(".patience p")) == ["8 → 10"]
+  expect patience(tab) == "8 → 10"
   expect becomes_true(16s, () => score(tab) == "740")
-  expect figures(tab)[..3] == ["19 waves left", "740", "10"]
+  expect figures(tab) == ["19 waves left", "10 → 5", "740"]
     and tab.texts(css(".seconds")) == ["15 s"]
   expect piles(tab)[5..7] == ["Screen 6: S A", "Screen 7: E R C"]
   wait(14s)
@@ -252,7 +247,7 @@ test "a lapse that the clock brings on is on the gauge beforehand" {
   set_time_limit(2m)
   tab = open_at(sisals_called(". ."))
   type_keys(tab, "parcels")
-  expect tab.texts(css(".patience p")) == ["3 → 0"]
+  expect patience(tab) == "3 → 0"
   expect_no_surprise(tab, () => wait(16s))
   expect readout(tab) == "Blackout at 00:20." and score(tab) == "700"
 }

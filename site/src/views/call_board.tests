@@ -1,7 +1,8 @@
 import test_tabs { BrowserTab, css, wait }
 import ../picture/layout { Point, horizon_y }
 import ../playing {
-  call_board, canvas, landings, layout_of, open_at, open_game, readout, save_night, type_keys,
+  call_board, canvas, figures, landings, layout_of, ledger, open_at, open_game, patience, readout,
+  save_night, type_keys,
 }
 import ../rules/sample_nights { after, ground_called, sisals_called, without_calls }
 import ../rules/shift { Shift }
@@ -9,9 +10,6 @@ import ../rules/shift { Shift }
 with test_tabs
 
 const tip = "Shutting a pump can steer the missing letters in."
-
-// The waves that are left, the patience and the score.
-fn figures(tab: BrowserTab) -> List<Text> { tab.texts(css(".night span, .patience p, .score p")) }
 
 test "a call comes with the fourth wave, and is the same after a reload and in another tab" {
   set_time_limit(2m)
@@ -47,7 +45,7 @@ test "a hint finds the answer, which shows no outlines and lets no wave in" {
     == ["The Fish Market has its GROUND +500", "The call is answered, and no wave came in."]
   expect figures(tab) == ["19 waves left", "12 of 12", "1,710"]
   expect readout(tab) == "GROUND lifted for 740."
-  expect tab.texts(css(".ledger b")) == ["54", "3", "23", "28"]
+  expect ledger(tab) == "54 arrived, 3 drifting, 23 stuck, 28 rescued"
   tab.resize(1280, 800)
   expect tab.texts(css(".hauls li"))[0] == "GROUND 740"
   tab.press("down")
@@ -57,7 +55,7 @@ test "a hint finds the answer, which shows no outlines and lets no wave in" {
 test "letting the wave in past a traced answer first shows what waiting will cost" {
   tab = open_at(ground_called("2 . ."))
   type_keys(tab, "ground")
-  expect figures(tab)[1] == "11 → 12"
+  expect patience(tab) == "11 → 12"
   tab.press("down")
   expect readout(tab) == "The gauge was for GROUND. Press again to let the wave in."
   expect figures(tab) == ["18 waves left", "11 → 9", "970"]

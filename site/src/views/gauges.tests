@@ -1,11 +1,11 @@
 import test_tabs { BrowserTab, css, wait }
-import ../playing { canvas, drag, face, oasis, open_game, readout, tap, type_keys }
+import ../playing {
+  canvas, drag, face, ledger, oasis, open_game, patience, readout, score, tap, type_keys,
+}
 
 with test_tabs
 
-fn gauges(tab: BrowserTab) -> List<Text> { tab.texts(css(".gauge p")) }
-
-fn ledger(tab: BrowserTab) -> Text { tab.texts(css(".ledger li")).join(", ") }
+fn clock(tab: BrowserTab) -> Text { tab.texts(css(".night p")).join("") }
 
 fn lamps(tab: BrowserTab) -> List<Int> {
   ["lit", "losing", "gaining"].map(kind => tab.count(css(".lamps .{kind}")))
@@ -13,11 +13,11 @@ fn lamps(tab: BrowserTab) -> List<Int> {
 
 test "the figures follow the words that are lifted" {
   tab = open_game()
-  expect gauges(tab) == ["22:00 24 waves left", "12 of 12", "0"]
+  expect [clock(tab), patience(tab), score(tab)] == ["22:00 24 waves left", "12 of 12", "0"]
   expect ledger(tab) == "39 arrived, 3 drifting, 36 stuck, 0 rescued"
   drag(tab, face)
   drag(tab, oasis)
-  expect gauges(tab) == ["22:40 22 waves left", "12 of 12", "230"]
+  expect [clock(tab), patience(tab), score(tab)] == ["22:40 22 waves left", "12 of 12", "230"]
   expect ledger(tab) == "45 arrived, 3 drifting, 33 stuck, 9 rescued"
   expect tab.attribute(css(".track div"), "style") == "width: 8%;"
   expect tab.texts(css(".hauls li")) == ["OASIS 150", "FACE 80"]
@@ -29,11 +29,11 @@ test "the price of shut pumps is shown before it's paid, and so is a long word's
   expect readout(tab) == "The lights are out in the Hospital, which costs 1 patience a wave."
   tab.click("Shut pump 1")
   expect readout(tab) == "The lights are out in 2 districts, which costs 2 patience a wave."
-  expect gauges(tab)[1] == "12 → 10" and lamps(tab) == [10, 2, 0]
+  expect patience(tab) == "12 → 10" and lamps(tab) == [10, 2, 0]
   tab.click("Let it in")
-  expect gauges(tab)[1] == "10 of 12" and lamps(tab) == [10, 0, 0]
+  expect patience(tab) == "10 of 12" and lamps(tab) == [10, 0, 0]
   tap(tab, oasis)
-  expect gauges(tab)[1] == "10 → 11" and lamps(tab) == [10, 0, 1]
+  expect patience(tab) == "10 → 11" and lamps(tab) == [10, 0, 1]
 }
 
 test "the clock passes midnight" {
@@ -78,8 +78,8 @@ test "letting the wave in past a traced word can't spring a blackout" {
   type_keys(tab, "123456")
   tab.click("Let it in")
   type_keys(tab, "123456oasis")
-  expect gauges(tab)[1] == "6 → 1"
+  expect patience(tab) == "6 → 1"
   wait(1s)
   tab.click("Let it in")
-  expect gauges(tab)[..2] == ["22:20 23 waves left", "6 → 0"]
+  expect [clock(tab), patience(tab)] == ["22:20 23 waves left", "6 → 0"]
 }

@@ -1,5 +1,5 @@
 import test_tabs { css }
-import ../playing { drag, face, open_game, piles, readout, tap, type_keys }
+import ../playing { drag, face, ledger, open_game, piles, readout, tap, type_keys }
 
 with test_tabs
 
@@ -21,7 +21,8 @@ test "a new tide starts afresh, without the chain that was being traced" {
   tap(tab, [(0, 0)])
   tab.click("New night")
   tab.click("Spring tide")
-  expect tab.texts(css(".ledger b")) == ["34", "4", "30", "0"] and tab.count(css(".word")) == 0
+  expect ledger(tab) == "34 arrived, 4 drifting, 30 stuck, 0 rescued"
+    and tab.count(css(".word")) == 0
 }
 
 test "today's swarm is the one that the page opened with, and any other is different" {

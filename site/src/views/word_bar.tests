@@ -1,13 +1,12 @@
 import random
-import test_tabs { BrowserTab, css, role, wait }
-import ../playing { canvas, open_at, readout, restart_at, saved_night, type_keys }
+import test_tabs { BrowserTab, role, wait }
+import ../playing {
+  canvas, figures, open_at, readout, restart_at, saved_night, type_keys, waves_left,
+}
 import ../rules/sample_nights { after, without_calls }
 import ../rules/shift { Shift }
 
 with test_tabs
-
-// The waves that are left, and the patience gauge.
-fn gauges(tab: BrowserTab) -> List<Text> { tab.texts(css(".night span, .patience p")) }
 
 fn press_twice(tab: BrowserTab, is_touch: Bool) {
   if is_touch {
@@ -19,9 +18,9 @@ fn press_twice(tab: BrowserTab, is_touch: Bool) {
 
 test "a double click or tap lets in one wave, and a click a second later lets in another" {
   tab = open_at(after(Shift(:neap, 105), ". . . . ."))
-  expect gauges(tab) == ["19 waves left", "8 → 2"]
+  expect figures(tab) == ["19 waves left", "8 → 2", "0"]
   press_twice(tab, is_touch: each(false, true))
-  expect gauges(tab) == ["18 waves left", "2 → 0"]
+  expect figures(tab) == ["18 waves left", "2 → 0", "0"]
   wait(1s)
   tab.click("Let it in")
   expect readout(tab) == "Blackout at 00:20."
@@ -33,7 +32,7 @@ test "a double click or tap only lets a hint go, and shows what waiting will cos
   expect readout(tab) == "TEENIER +350"
   press_twice(tab, is_touch: each(false, true))
   expect readout(tab) == "The outlines were for TEENIER. Press again to let the wave in."
-  expect gauges(tab) == ["18 waves left", "2 → 0"]
+  expect figures(tab) == ["18 waves left", "2 → 0", "0"]
 }
 
 // Everything that a press could change, down to where the next Enter would go.
@@ -46,7 +45,7 @@ fn outcome_of(tab: BrowserTab, shift: Shift, keys: Str, press: fn()) -> Outcome 
   press()
   Outcome {
     saved: saved_night(tab),
-    shown: gauges(tab) + [readout(tab)],
+    shown: figures(tab) + [readout(tab)],
     has_dialog: tab.is_visible(role(:dialog)),
     is_bay_focused: tab.is_focused(canvas()),
   }
@@ -89,7 +88,7 @@ test "a click counts just if none has for half a second, and a key always does" 
   var rng = random.new(1)
   for _ in 0..12 {
     restart_at(tab, without_calls(:neap, 105))
-    var since_counted = 1s, waves_left = 24, run = List<(Duration, Press)>()
+    var since_counted = 1s, waves = 24, run = List<(Duration, Press)>()
     wait(since_counted)
     for _ in 0..6 {
       (gap, press) = (gaps[rng.below(gaps.size)], Press.all[rng.below(Press.all.size)])
@@ -104,13 +103,13 @@ test "a click counts just if none has for half a second, and a key always does" 
       }
 
       if press is :down_key | :enter_on_button {
-        waves_left -= 1
+        waves -= 1
       } else if since_counted > 500ms {
-        waves_left -= 1
+        waves -= 1
         since_counted = 0ms
       }
 
-      expect (run, gauges(tab)[0]) == (run, "{waves_left} waves left")
+      expect (run, waves_left(tab)) == (run, "{waves} waves left")
     }
   }
 }
