@@ -1,7 +1,11 @@
-// What the page shows for a hint when the town is nearly out of patience.
+// What a hint traces on the page, and when it's charged for. Pressing one is in gesture.tests.
 import test_tabs { BrowserTab, becomes_true, css }
-import ../playing { call_board, figures, open_at, piles, readout, saved_night, shown, type_keys }
+import ../playing {
+  call_board, figures, open_at, open_game, piles, readout, save_night, saved_night, shown,
+  type_keys,
+}
 import ../rules/sample_nights { after, without_calls }
+import ../rules/search
 import ../rules/shift { Shift }
 
 with test_tabs
@@ -92,4 +96,45 @@ test "when every word would lose the night, a hint is the best, until starting p
   expect ask_for_hint(tab) == "DUNGEON +700, 2 → 0" and tab.is_visible("Hint, 2 left")
   type_keys(tab, "123456789")
   expect ask_for_hint(tab) == "TEENIER +350, 2 → 1" and tab.is_visible("Hint, 2 left")
+}
+
+test "a hint traces a word, and is only paid for once a wave" {
+  tab = open_game()
+  tab.click("Hint, 3 left")
+  hinted = readout(tab)
+  tab.press("escape")
+  tab.click("Shut pump 1")
+  tab.click("Hint, 2 left")
+  expect readout(tab) == hinted
+  tab.press("enter")
+  for _ in 0..2 {
+    tab.press("?")
+    tab.press("enter")
+  }
+
+  expect tab.count(css(".hauls li")) == 3 and tab.is_disabled("Hint, 0 left")
+  tab.press("?")
+  expect readout(tab) == "There are no hints left tonight."
+}
+
+test "a hint that wasn't used has to be paid for again after a wave" {
+  tab = open_game()
+  tab.press("?")
+  tab.press("down")
+  expect readout(tab) == "The outlines were for TANSIES. Press again to let the wave in."
+  tab.press("down")
+  expect tab.count(css(".word")) == 0
+  tab.click("Hint, 2 left")
+  expect tab.count(css(".word")) == 1 and tab.is_visible("Hint, 1 left")
+}
+
+// With no calls, lifting the best word each time leaves this swarm with none after seven waves.
+test "a hint costs nothing when there's no word to find" {
+  var shift = without_calls(:neap, 44)
+  while search.best_word(shift.replay()) is some(chain) { shift.moves.push(:lift(chain)) }
+  tab = open_game()
+  save_night(tab, shift)
+  tab.click("Hint, 3 left")
+  expect readout(tab) == "There's no word to find. Let the next wave in."
+  expect tab.is_visible("Hint, 3 left")
 }

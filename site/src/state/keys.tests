@@ -299,44 +299,3 @@ test "the browser's own shortcuts spell nothing" {
   tab.press("c")
   expect tab.count(css(".word")) == 1
 }
-
-test "a hint traces a word, and is only paid for once a wave" {
-  tab = open_game()
-  tab.click("Hint, 3 left")
-  hinted = readout(tab)
-  tab.press("escape")
-  tab.click("Shut pump 1")
-  tab.click("Hint, 2 left")
-  expect readout(tab) == hinted
-  tab.press("enter")
-  for _ in 0..2 {
-    tab.press("?")
-    tab.press("enter")
-  }
-
-  expect tab.count(css(".hauls li")) == 3 and tab.is_disabled("Hint, 0 left")
-  tab.press("?")
-  expect readout(tab) == "There are no hints left tonight."
-}
-
-test "a hint that wasn't used has to be paid for again after a wave" {
-  tab = open_game()
-  tab.press("?")
-  tab.press("down")
-  expect readout(tab) == "The outlines were for TANSIES. Press again to let the wave in."
-  tab.press("down")
-  expect tab.count(css(".word")) == 0
-  tab.click("Hint, 2 left")
-  expect tab.count(css(".word")) == 1 and tab.is_visible("Hint, 1 left")
-}
-
-// With no calls, lifting the best word each time leaves this swarm with none after seven waves.
-test "a hint costs nothing when there's no word to find" {
-  var shift = without_calls(:neap, 44)
-  while search.best_word(shift.replay()) is some(chain) { shift.moves.push(:lift(chain)) }
-  tab = open_game()
-  save_night(tab, shift)
-  tab.click("Hint, 3 left")
-  expect readout(tab) == "There's no word to find. Let the next wave in."
-  expect tab.is_visible("Hint, 3 left")
-}
