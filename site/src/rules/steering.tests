@@ -46,7 +46,7 @@ fn words_after(night: Night, moves: [Move]) -> List<Text> {
   search.every_word(later.bay).map(chain => spelling(later.bay.jellies_at(chain)))
 }
 
-// The rule in the ticket's words. It makes each move, and searches the whole bay after it.
+// A plain model of the rule in README.md. It makes each move, and searches the whole bay after it.
 pub fn plain_wish(night: Night) -> Wish? {
   (now, unsteered) = (words_after(night, []), words_after(night, [:wait]))
   var best: Wish? = none

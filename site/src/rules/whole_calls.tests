@@ -1,4 +1,4 @@
-// Plays nights at random, and checks each move against the rules for calls, in the ticket's words.
+// Plays nights at random, and checks each move against a plain model of the rules for calls.
 import random { Rng }
 import ./forecast { Forecast }
 import ./jelly { spelling }

@@ -1,9 +1,9 @@
-// Plays nights badly, and checks each hint against the rule in the ticket's words.
-import random
+// Plays nights badly, and checks each hint against a plain model of the rule in README.md.
+import ./bad_player { play_badly }
 import ./jelly { spelling }
 import ./night { Night }
 import ./search { Chain }
-import ./swarm { Seed, Tide }
+import ./swarm { Tide }
 
 fn is_called(night: Night, chain: Chain) -> Bool {
   night.open_call()?.word == spelling(night.bay.jellies_at(chain))
@@ -47,24 +47,13 @@ fn check_hint(night: Night, edit tally: Tally) {
   }
 }
 
-fn check_night(tide: Tide, seed: Seed, edit tally: Tally) {
-  var night = Night(swarm.deal(tide, seed), has_calls: seed % 4 > 0), rng = random.new(seed)
-  while night.ending() is none {
-    check_hint(night, edit tally)
-    seen = rng.sample(search.every_word(night.bay), 1)
-    expect night.play(match rng.below(3) {
-      0 => :switch_pump(rng.below(9))
-      1 if seen.first() is some(chain) => :lift(chain)
-      else => :wait
-    })
-  }
-}
-
 test "a hint is the best word that keeps the lights on, or else the best of all" {
   set_time_limit(2m)
   var tally = Tally {}
   for tide in Tide.all {
-    for seed in 0..40 { check_night(tide, seed, edit tally) }
+    for seed in 0..40 {
+      play_badly(tide, seed, words_seen: 1, (night, _) => check_hint(night, edit tally))
+    }
   }
 
   // The nights have to reach what they're meant to check.

@@ -1,10 +1,10 @@
-// Plays nights badly, and checks where each typed letter and Backspace leaves the chain against the
-// rule in the ticket's words.
-import random
+// Plays nights badly, and checks where each typed letter and Backspace leaves the chain against a
+// plain model of the rule in README.md.
+import ./bad_player { play_badly }
 import ./jelly { spelling }
 import ./night { Night }
 import ./search { Chain }
-import ./swarm { Seed, Tide }
+import ./swarm { Tide }
 import ./tracing { Trace }
 import ./whole_hints { keeps_lights_on, points }
 
@@ -62,19 +62,9 @@ fn check_word(night: Night, word: Str, moves_chain: Bool, edit tally: Tally) {
   }
 }
 
-fn check_night(tide: Tide, seed: Seed, edit tally: Tally) {
-  var night = Night(swarm.deal(tide, seed), has_calls: seed % 4 > 0), rng = random.new(seed)
-  while night.ending() is none {
-    seen = rng.sample(search.every_word(night.bay), 12)
-    for i, chain in seen {
-      check_word(night, spelling(night.bay.jellies_at(chain)), i % 2 == 0, edit tally)
-    }
-
-    expect night.play(match rng.below(3) {
-      0 => :switch_pump(rng.below(9))
-      1 if seen.first() is some(chain) => :lift(chain)
-      else => :wait
-    })
+fn check_words(night: Night, chains: [Chain], edit tally: Tally) {
+  for i, chain in chains {
+    check_word(night, spelling(night.bay.jellies_at(chain)), i % 2 == 0, edit tally)
   }
 }
 
@@ -82,7 +72,9 @@ test "a key leaves a word on its best chain, and moves it only to a better one" 
   set_time_limit(3m)
   var tally = Tally {}
   for tide in Tide.all {
-    for seed in 0..15 { check_night(tide, seed, edit tally) }
+    for seed in 0..15 {
+      play_badly(tide, seed, words_seen: 12, (night, seen) => check_words(night, seen, edit tally))
+    }
   }
 
   // The nights have to reach what they're meant to check.
