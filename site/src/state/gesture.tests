@@ -1,8 +1,8 @@
 import random
-import test_tabs { BrowserTab, wait }
+import test_tabs { BrowserTab, css, wait }
 import ../playing {
   canvas, drag, face, hold, open_at, open_game, painted, pixel_of, point_to, readout, restart_at,
-  saved_night, tap, type_keys,
+  saved_night, tap, type_keys, waves_left,
 }
 import ../rules/search
 import ../rules/shift { Shift }
@@ -62,6 +62,17 @@ test "taps build a word, which the button or a second tap lifts" {
   expect readout(tab) == "FACE +80"
   if each(true, false) { tab.click("Lift") } else { tap(tab, face[3..]) }
   expect readout(tab) == "FACE lifted for 80." and tab.is_disabled("Lift")
+}
+
+test "tapping the last letter of a chain that's too short for a word takes it back" {
+  tab = open_game()
+  tap(tab, face[..2])
+  expect readout(tab) == "FA"
+  tap(tab, [face[1]])
+  expect readout(tab) == "F"
+  tap(tab, [face[0]])
+  expect readout(tab) == invitation and tab.count(css(".complaint")) == 0
+  expect waves_left(tab) == "24 waves left"
 }
 
 test "a tap on open water lets the chain go, and one on an outline is explained" {

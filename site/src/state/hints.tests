@@ -1,7 +1,7 @@
 // What a hint traces on the page, and when it's charged for. Pressing one is in gesture.tests.
-import test_tabs { BrowserTab, becomes_true, css }
+import test_tabs { BrowserTab, becomes_true, css, wait }
 import ../playing {
-  call_board, figures, open_at, open_game, piles, readout, save_night, saved_night, shown,
+  call_board, figures, open_at, open_game, piles, readout, save_night, saved_night, score, shown,
   type_keys,
 }
 import ../rules/sample_nights { after, without_calls }
@@ -137,4 +137,61 @@ test "a hint costs nothing when there's no word to find" {
   tab.click("Hint, 3 left")
   expect readout(tab) == "There's no word to find. Let the next wave in."
   expect tab.is_visible("Hint, 3 left")
+}
+
+test "the night's last hint can be seen again after a reload, until it's lifted" {
+  set_time_limit(2m)
+  tab = open_at(Shift(:neap, 20270301))
+  for hinted in ["TANSIES +700", "WOODEN +480"] {
+    tab.press("?")
+    expect readout(tab) == hinted
+    tab.press("enter")
+  }
+
+  tab.click("Hint, 1 left")
+  expect readout(tab) == "EXCEL +300" and tab.has_text("Hint, 0 left", "Hint ×0")
+  tab.reload()
+  expect tab.count(css(".word")) == 0
+  tab.click("Hint, 0 left")
+  expect readout(tab) == "EXCEL +300"
+  tab.click("Lift")
+  expect score(tab) == "1,480" and tab.is_disabled("Hint, 0 left")
+}
+
+test "a hint is charged for again after a wave that left the piles as they were" {
+  tab = open_at(Shift(:neap, 20270301))
+  before = piles(tab)
+  tab.press("?")
+  expect readout(tab) == "TANSIES +700" and tab.is_visible("Hint, 2 left")
+  type_keys(tab, "<escape> 123456789 <down>")
+  expect piles(tab) == before
+  expect ask_for_hint(tab) == "TANSIES +700, 3 → 6" and tab.is_visible("Hint, 1 left")
+}
+
+test "of words that score the same, a hint is always the same one" {
+  set_time_limit(2m)
+  (seed, hinted, points, equals) =
+    each((6, "REDNESS", 700, "PLEASED PLEASES TRENDED"), (9, "PONDER", 480, "FONDER PROFIT"))
+  tab = open_at(Shift(:neap, seed))
+  for word in equals.words() {
+    type_keys(tab, "<escape> {word.lower_ascii()}")
+    expect readout(tab) == "{word} +{points}"
+  }
+
+  tab.press("?")
+  expect readout(tab) == "{hinted} +{points}"
+}
+
+test "a storm's clock lifts a hint that a pump has made fatal, unless it's asked for again" {
+  set_time_limit(2m)
+  tab = open_at(after(Shift(:storm, 52), ". . . . . ."))
+  expect ask_for_hint(tab) == "GUSTIEST +480, 2 → 1"
+  tab.click("Shut pump 5")
+  expect shown(tab) == "GUSTIEST +480, 2 → 0"
+  if each(true, false) {
+    expect ask_for_hint(tab) == "RUSTIEST +480, 2 → 1" and tab.is_visible("Hint, 2 left")
+  } else {
+    wait(16s)
+    expect readout(tab) == "Blackout at 00:20." and score(tab) == "480"
+  }
 }

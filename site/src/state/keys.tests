@@ -1,8 +1,8 @@
 import random
 import test_tabs { BrowserTab, becomes_true, css, wait }
 import ../playing {
-  clear_save, face, open_at, open_game, painted, readout, save_night, saved_night, shown, tap,
-  type_keys,
+  clear_save, face, open_at, open_game, painted, piles, readout, save_night, saved_night, shown,
+  tap, type_keys,
 }
 import ../rules/sample_nights { after, without_calls }
 import ../rules/search
@@ -195,6 +195,21 @@ test "the right arrow moves a word to its other chain" {
   tab.press("right")
   wait(1s)
   expect [painted(tab, (1, 0)), painted(tab, (1, 1))] == ["vowel", "word"]
+}
+
+test "the right arrow goes through a word's golden chains, and then its plain ones" {
+  tab = open_at(Shift(:neap, 1))
+  type_keys(tab, "cause")
+  expect readout(tab) == "CAUSE +300"
+  for points in [300, 150, 150, 300] {
+    tab.press("right")
+    expect readout(tab) == "CAUSE +{points}"
+  }
+
+  tab.press("enter")
+  expect readout(tab) == "CAUSE lifted for 300."
+  expect piles(tab)[3..6].map(pile => pile.replace("golden ", ""))
+    == ["Screen 4: S C E", "Screen 5: M R", "Screen 6: L S E L I"]
 }
 
 test "a typed word is on its golden chain, and a refused letter or a pump doesn't move it" {

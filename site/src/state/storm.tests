@@ -4,6 +4,7 @@ import ../playing {
   save_night, saved_night, score, tap, type_keys, waves_left,
 }
 import ../rules/sample_nights { after, sisals_called, without_calls }
+import ../rules/shift { Shift }
 
 with test_tabs
 
@@ -160,6 +161,16 @@ test "the clock lifts a word from which a letter was left out, and forgets that 
   type_keys(tab, "arc")
   tab.press("enter")
   expect score(tab) == "110" and waves_left(tab) == "20 waves left"
+}
+
+test "letters that are typed after the clock has lifted a word begin another" {
+  set_time_limit(2m)
+  tab = open_at(after(Shift(:storm, 20270109), "."))
+  type_keys(tab, "rat")
+  wait(16s)
+  expect readout(tab) == "RAT lifted for 60." and waves_left(tab) == "22 waves left"
+  type_keys(tab, "ion")
+  expect readout(tab) == "ION +60"
 }
 
 test "with a chain that isn't a word, the clock waits, and the chain and its drag carry on" {

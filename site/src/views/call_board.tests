@@ -2,7 +2,7 @@ import test_tabs { BrowserTab, css, wait }
 import ../picture/layout { Point, horizon_y }
 import ../playing {
   call_board, canvas, figures, landings, layout_of, ledger, open_at, open_game, patience, readout,
-  save_night, type_keys,
+  save_night, type_keys, waves_left,
 }
 import ../rules/sample_nights { after, ground_called, sisals_called, without_calls }
 import ../rules/shift { Shift }
@@ -68,6 +68,15 @@ test "the tip goes on a call's last wave, when no pump can save it" {
   expect call_board(tab)[1] == "Lapses in 2 waves. {tip}"
   tab.press("down")
   expect call_board(tab)[1] == "Lapses in 1 wave!"
+}
+
+test "the night's first call has the tip, even if an earlier district passed its turn" {
+  set_time_limit(2m)
+  tab = open_game()
+  type_keys(tab, "undies <enter> anode <enter> hest <enter> haft <enter>")
+  expect waves_left(tab) == "20 waves left" and call_board(tab).is_empty()
+  type_keys(tab, "<down> <down> <down> <down>")
+  expect call_board(tab) == ["The Lighthouse calls for TASSELS +500", "Lapses in 3 waves. {tip}"]
 }
 
 test "a call's last wave looks urgent, and only the first call has the tip, until its word comes" {
