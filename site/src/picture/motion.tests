@@ -2,6 +2,7 @@ import ./layout { Layout, center_of }
 import ../rules/forecast { Forecast }
 import ../rules/grid { Cell, Lane }
 import ../rules/jelly { spelling }
+import ../rules/judging
 import ../rules/sample_bays { bay_with, cells }
 import ../rules/sample_nights { ground_called }
 import ../rules/search
@@ -73,7 +74,7 @@ type Turns = List<Turn> where it.size <= 12
 
 fn take_turn(edit night: Night, turn: Turn) {
   match turn {
-    :lift_best => if search.best_word(night) is some(chain) { _ = night.play(:lift(chain)) }
+    :lift_best => if judging.best_word(night) is some(chain) { _ = night.play(:lift(chain)) }
     :wait => _ = night.play(:wait)
     :shut(lane) => _ = night.play(:switch_pump(lane))
     :shut_all => for lane in 0..lane_count {

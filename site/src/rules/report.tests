@@ -1,8 +1,9 @@
+import ./judging
 import ./sample_bays { bay_with, cells }
 import ./sample_nights { after, ground_called }
 
 fn best_move(shift: Shift) -> Move {
-  :lift(search.best_word(shift.replay()) else panic("this swarm opens with words"))
+  :lift(judging.best_word(shift.replay()) else panic("this swarm opens with words"))
 }
 
 test "a word gets away from someone who waits, but not from someone who lifts it" {

@@ -1,10 +1,8 @@
-// Finds chains among the stuck jellyfish, for typed words, hints and calls. It only proposes them,
-// and Bay.lift decides.
+// Finds chains among the stuck jellyfish, for typed words, hints and calls. It only proposes them:
+// judging.stet says which is best, and Bay.lift whether one can be lifted.
 import ./bay { Bay }
-import ./forecast { Forecast }
 import ./grid { Cell, lane_count, lane_depth }
 import ./jelly { spelling }
-import ./night { Move, Night, haul_of, played }
 import ../words/words
 
 part lemmas/search
@@ -67,14 +65,16 @@ spec fn grows_from(bay: Bay, grown: [Cell], chains: [Chain]) -> Bool {
     and chains.any(chain => chain == grown[..grown.size - 1])
 }
 
-fn letters_of(bay: Bay, chain: [Cell]) -> Text {
+pub fn letters_of(bay: Bay, chain: [Cell]) -> Text {
   require chain.all(cell => bay.has_jelly(cell))
   claim result.bytes == bay.letters_in(chain)
 
   spelling(bay.jellies_at(chain))
 }
 
-// Every chain that spells these letters, with any that have a golden jellyfish first.
+// Every chain that spells these letters, with any that have a golden jellyfish first. The player
+// sees that order, though only whole words are judged: letters that aren't a word yet go on the
+// first chain that fits, and the right arrow goes through the chains in turn.
 pub fn chains_spelling(bay: Bay, letters: Str) -> List<Chain> {
   claim never panics
   claim terminates
@@ -104,11 +104,7 @@ pub fn chains_spelling(bay: Bay, letters: Str) -> List<Chain> {
       .filter(chain => letters.starts_with(letters_of(bay, chain)))
   }
 
-  prove every chain in chains { chain.size <= lane_count * lane_depth } by {
-    grid.a_chain_fits_the_grid(chain)
-  }
-
-  chains.sorted_by(chain => not haul_of(bay.jellies_at(chain)).is_golden)
+  chains.sorted_by(chain => not bay.jellies_at(chain).any(jelly => jelly.is_golden))
 }
 
 pub fn every_word(bay: Bay) -> List<Chain> {
@@ -245,154 +241,4 @@ fn whole_words(bay: Bay, chains: [Chain]) -> List<Chain> {
   }
 
   chains.filter(chain => words.is_word(letters_of(bay, chain)))
-}
-
-// What a hint traces: the best-scoring word that keeps the lights on, or if none does, the
-// best-scoring of all.
-pub fn best_word(night: Night) -> Chain? {
-  spec bay = night.bay
-  claim never panics
-  claim terminates
-
-  // A hint can always be lifted, and there's none only when no word can be.
-  claim if result is some(best) { bay.can_lift(best) }
-  claim every chain: Chain {
-    if bay.can_lift(chain) { result is not none }
-  }
-
-  // It keeps the lights on if any word does.
-  claim every chain: Chain {
-    if bay.can_lift(chain) and keeps_lights_on(night, chain) {
-      result is some(best) and keeps_lights_on(night, best)
-    }
-  }
-
-  // A word scores more than the hint only if it ends in a blackout, and the hint doesn't.
-  claim every chain: Chain {
-    if bay.can_lift(chain) and result is some(best) and bay.can_lift(best) {
-      night.haul_for(bay.jellies_at(best)).points >= night.haul_for(bay.jellies_at(chain)).points
-        or (keeps_lights_on(night, best) and not keeps_lights_on(night, chain))
-    }
-  }
-
-  chains = every_word(night.bay)
-  prove every chain in chains { chain.size <= lane_count * lane_depth } by {
-    grid.a_chain_fits_the_grid(chain)
-  }
-
-  // A forecast plays a whole move, so they're only made as far down the ranking as is needed.
-  ranked = chains.sorted_by(chain => -night.haul_for(night.bay.jellies_at(chain)).points)
-  prove every chain in ranked { bay.can_lift(chain) }
-  prove every chain: Chain {
-    if bay.can_lift(chain) { ranked.has(chain) }
-  }
-
-  for i, chain in ranked {
-    invariant every passed in ranked[..i] { not keeps_lights_on(night, passed) }
-
-    if Forecast(night, chain).patience > 0 { return chain }
-  }
-
-  ranked.first()
-}
-
-// Whether the gauge reads more than 0 while the chain is traced.
-spec fn keeps_lights_on(night: Night, chain: Chain) -> Bool {
-  opaque
-
-  Forecast(night, chain).patience > 0
-}
-
-// The best chain of the word that this one spells. Of equals, it's this one.
-pub fn best_chain_like(night: Night, chain: Chain) -> Chain {
-  spec bay = night.bay
-  proved require bay.can_lift(chain)
-  claim bay.can_lift(result) and bay.letters_in(result) == bay.letters_in(chain)
-  claim is_best_chain(night, result)
-  claim if is_best_chain(night, chain) { result == chain }
-
-  chains = [chain] + chains_spelling(night.bay, letters_of(night.bay, chain))
-  prove every other: Chain {
-    chains.has(other) == (bay.can_lift(other) and bay.letters_in(other) == bay.letters_in(chain))
-  }
-
-  chains.max_by(other => merit(night, other)) else panic("a word has no chain")
-}
-
-// Whether lifting it keeps the lights on, and then what it scores.
-fn merit(night: Night, chain: Chain) -> (Bool, Int) {
-  proved require night.bay.can_lift(chain)
-  claim result.0 == keeps_lights_on(night, chain)
-  claim result.1 == points_for(night, chain)
-
-  proof grid.a_chain_fits_the_grid(chain)
-  (Forecast(night, chain).patience > 0, night.haul_for(night.bay.jellies_at(chain)).points)
-}
-
-// Whether no other chain of the same word is better, as a hint is judged.
-pub spec fn is_best_chain(night: Night, chain: Chain) -> Bool {
-  every other: Chain {
-    if night.bay.can_lift(other) and night.bay.letters_in(other) == night.bay.letters_in(chain) {
-      is_as_good(night, chain, other)
-    }
-  }
-}
-
-// Keeping the lights on comes first, and then the score.
-spec fn is_as_good(night: Night, chain: Chain, other: Chain) -> Bool {
-  if keeps_lights_on(night, chain) == keeps_lights_on(night, other) {
-    points_for(night, chain) >= points_for(night, other)
-  } else {
-    keeps_lights_on(night, chain)
-  }
-}
-
-spec fn points_for(night: Night, chain: Chain) -> Int {
-  opaque
-
-  is_golden = any cell in chain {
-    night.bay.piles[cell.lane].get(cell.row) is some(jelly) and jelly.is_golden
-  }
-
-  bonus = if night.is_answered_by(:lift(chain)) { 500 } else { 0 }
-  bonus + chain.size * (chain.size - 2) * if is_golden { 20 } else { 10 }
-}
-
-// Whoever follows a hint never loses a night that another word, or waiting, would have kept going.
-pub proof fn a_hint_never_throws_the_night_away(night: Night, hint: Chain, other: Chain) {
-  spec hinted = played(night, :lift(hint))
-  spec lifted = played(night, :lift(other))
-  spec waited = played(night, :wait)
-
-  require best_word(night) == hint
-
-  // A forecast is proved to end without a panic, so this only rules out running out of memory.
-  require Forecast(night, hint) returns _ and Forecast(night, other) returns _
-
-  claim if night.bay.can_lift(other) and lifted.ending() != :blackout {
-    hinted.ending() != :blackout
-  }
-
-  claim if waited.ending() != :blackout { hinted.ending() != :blackout }
-
-  the_gauge_foretells_a_blackout(night, hint)
-  if night.bay.can_lift(other) { the_gauge_foretells_a_blackout(night, other) }
-  a_word_costs_no_more_than_waiting(night, hint)
-}
-
-// Whoever lifts a word by its best chain never loses a night that another of its chains would have
-// kept going.
-pub proof fn a_best_chain_never_throws_the_night_away(night: Night, best: Chain, other: Chain) {
-  spec bay = night.bay
-
-  require bay.can_lift(best) and is_best_chain(night, best)
-  require bay.can_lift(other) and bay.letters_in(other) == bay.letters_in(best)
-  require Forecast(night, best) returns _ and Forecast(night, other) returns _
-
-  claim if played(night, :lift(other)).ending() != :blackout {
-    played(night, :lift(best)).ending() != :blackout
-  }
-
-  the_gauge_foretells_a_blackout(night, best)
-  the_gauge_foretells_a_blackout(night, other)
 }

@@ -1,5 +1,5 @@
+import ./judging
 import ./night { Night }
-import ./search
 
 test "waves grow evenly through the night" {
   expect deal(:neap, 1).waves.map(wave => wave.size)
@@ -22,7 +22,7 @@ test "no four waves in a row come without a vowel" (tide: Tide, seed: Seed) {
 test "the whole opening lands, and leaves a word to begin with" (tide: Tide, seed: Seed) {
   night = Night(deal(tide, seed))
   expect night.bay.stuck() == tide.opening and night.bay.drifting.size == tide.first_wave
-  expect search.best_word(night) is not none
+  expect judging.best_word(night) is not none
 }
 
 test "each jellyfish of a wave comes in on its own stretch of the bay" (tide: Tide, seed: Seed) {

@@ -2,8 +2,9 @@
 import ./bay { Bay }
 import ./grid { Cell, has_no_repeats, is_unbroken }
 import ./jelly { Letter, spelling }
+import ./judging { is_best_chain }
 import ./night { Night }
-import ./search { Chain, is_best_chain }
+import ./search { Chain }
 
 // A typed letter that was refused, and how many of the chain's letters come before it.
 data Slip { place: Size, is_pointed_out: Bool = false }
@@ -95,7 +96,7 @@ pub fn Trace.type_letter(edit self, night: Night, letter: Letter) {
 }
 
 fn best_if_word(night: Night, take chain: Chain) -> Chain {
-  if night.bay.flaw(chain) is none { search.best_chain_like(night, chain) } else { chain }
+  if night.bay.flaw(chain) is none { judging.best_chain_like(night, chain) } else { chain }
 }
 
 pub fn Trace.move_to_other_chain(edit self, bay: Bay) {

@@ -1,6 +1,7 @@
 // Plays nights badly, and checks each hint against a plain model of the rule in README.md.
 import ./bad_player { play_badly }
 import ./jelly { spelling }
+import ./judging
 import ./night { Night }
 import ./search { Chain }
 import ./swarm { Tide }
@@ -36,7 +37,7 @@ data Tally { passed_over: Int = 0, tied: Int = 0, hopeless: Int = 0 }
 fn check_hint(night: Night, edit tally: Tally) {
   words = search.every_word(night.bay)
   safe = words.filter(chain => keeps_lights_on(night, chain))
-  expect search.best_word(night) == best_of(night, if safe.is_empty() { words } else { safe })
+  expect judging.best_word(night) == best_of(night, if safe.is_empty() { words } else { safe })
 
   if best_of(night, safe) is some(hint) {
     if best_of(night, words) == hint { return }

@@ -4,8 +4,8 @@ import ../playing {
   call_board, figures, open_at, open_game, piles, readout, save_night, saved_night, score, shown,
   type_keys,
 }
+import ../rules/judging
 import ../rules/sample_nights { after, without_calls }
-import ../rules/search
 import ../rules/shift { Shift }
 
 with test_tabs
@@ -131,7 +131,7 @@ test "a hint that wasn't used has to be paid for again after a wave" {
 // With no calls, lifting the best word each time leaves this swarm with none after seven waves.
 test "a hint costs nothing when there's no word to find" {
   var shift = without_calls(:neap, 44)
-  while search.best_word(shift.replay()) is some(chain) { shift.moves.push(:lift(chain)) }
+  while judging.best_word(shift.replay()) is some(chain) { shift.moves.push(:lift(chain)) }
   tab = open_game()
   save_night(tab, shift)
   tab.click("Hint, 3 left")

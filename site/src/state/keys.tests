@@ -4,8 +4,8 @@ import ../playing {
   clear_save, face, open_at, open_game, painted, piles, readout, save_night, saved_night, shown,
   tap, type_keys,
 }
+import ../rules/judging
 import ../rules/sample_nights { after, without_calls }
-import ../rules/search
 import ../rules/shift { Shift }
 
 with test_tabs
@@ -268,7 +268,7 @@ test "Enter lifts the word after a pump has been clicked, but presses a pump tha
 fn open_late_night() -> BrowserTab {
   var shift = without_calls(:neap, 20270301)
   for _ in 0..22 {
-    shift.moves.push(:lift(search.best_word(shift.replay()) else panic("it has words")))
+    shift.moves.push(:lift(judging.best_word(shift.replay()) else panic("it has words")))
   }
 
   tab = open_game()

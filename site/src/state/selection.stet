@@ -2,7 +2,7 @@
 import ../rules/forecast { Forecast }
 import ../rules/grid { Cell, Lane }
 import ../rules/jelly { Letter, spelling }
-import ../rules/search
+import ../rules/judging
 import ../rules/tracing { Trace }
 import ./game
 import ./sound
@@ -90,7 +90,7 @@ pub fn move_to_other_chain() {
 pub fn show_hint() {
   if not game.has_hint {
     complain("There are no hints left tonight.")
-  } else if search.best_word(game.night) is some(chain) {
+  } else if judging.best_word(game.night) is some(chain) {
     clear()
     if game.pay_for_hint() { trace_hint(chain) }
   } else {

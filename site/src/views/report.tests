@@ -2,9 +2,9 @@ import test_tabs { BrowserTab, css, role, wait }
 import ../playing {
   dark_districts, drag, face, oasis, open_at, open_game, piles, readout, save_night, type_keys,
 }
+import ../rules/judging
 import ../rules/night { Move }
 import ../rules/sample_nights { ground_called, sisals_called, without_calls }
-import ../rules/search
 
 with test_tabs
 
@@ -55,7 +55,7 @@ test "dawn adds the patience that's left to the words" {
   var shift = without_calls(:neap, 5)
   for _ in 0..23 {
     shift.moves.push(
-      if search.best_word(shift.replay()) is some(chain) { :lift(chain) } else { Move.wait }
+      if judging.best_word(shift.replay()) is some(chain) { :lift(chain) } else { Move.wait }
     )
   }
 
