@@ -8,9 +8,9 @@ import ../rules/call { Call }
 
 const lamp = Point { x: 0.0, y: -46.0 }
 
-pub fn draw(pen: Pen, call: Call, waves_landed: Int, time: F64) {
+pub fn draw(pen: Pen, call: Call, waves_landed: Size, time: F64) {
   match call.fate {
-    :open if call.lapses_at() == waves_landed + 1 => draw_beacon(pen, 0xff6b5e, 1.3 * time)
+    :open if call.is_on_last_wave(waves_landed) => draw_beacon(pen, 0xff6b5e, 1.3 * time)
     :open => draw_beacon(pen, 0xff9ad5, 0.55 * time)
     :answered(_) => draw_fireworks(pen, time)
     :lapsed => {}

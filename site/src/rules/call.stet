@@ -20,7 +20,13 @@ pub data Call {
 
 pub fn Call.is_answered(self) -> Bool { @fate is :answered(_) }
 
-pub fn Call.lapses_at(self) -> Int { @after_wave + waves_to_answer }
+// How many more waves it takes for the call to lapse, once this many have landed.
+pub fn Call.waves_left(self, waves_landed: Size) -> Int {
+  @after_wave + waves_to_answer - waves_landed
+}
+
+// Whether it will lapse as the next wave lands, unless it's answered first.
+pub fn Call.is_on_last_wave(self, waves_landed: Size) -> Bool { @waves_left(waves_landed) == 1 }
 
 pub table caller_after(wave: Int) -> District? {
   4    => :fish_market

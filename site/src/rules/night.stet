@@ -139,7 +139,7 @@ pub fn Night.call_on_show(self) -> read Call? {
   is_news = match latest.fate {
     :open => @ending() is none
     :answered(after_wave) => after_wave == @waves_landed
-    :lapsed => latest.lapses_at() == @waves_landed
+    :lapsed => latest.waves_left(@waves_landed) == 0
   }
 
   if is_news { latest } else { none }
@@ -403,7 +403,7 @@ fn Night.land_wave(edit self, earned: Size) {
   }
 
   var cost = dark_districts(@bay)
-  if @open_call()?.lapses_at() == @waves_landed + 1 {
+  if @open_call() is some(call) and call.is_on_last_wave(@waves_landed) {
     @calls[@calls.size - 1].fate = :lapsed
     cost += lapse_cost
   }

@@ -1,7 +1,7 @@
 // Which word the town asks for: the longest that's one shut pump away.
 import ./bay { Bay }
 import ./grid { Lane, lane_count }
-import ./night { Night, Patience, dark_districts }
+import ./night { Patience, dark_districts }
 import ./search { Survey }
 
 const shortest_call = 4
@@ -61,24 +61,6 @@ pub fn best_wish(bay: Bay, patience: Patience) -> Wish? {
   }
 
   wishes.min_by(wish => (-wish.word.size, wish.word[..], wish.pump))
-}
-
-// Whether the page suggests shutting a pump, which it does to teach the night's first call.
-pub fn is_advised(night: Night) -> Bool {
-  claim never panics
-  claim terminates
-
-  // It's just while the word is missing, and the call would outlast the wave that might bring it.
-  claim result
-    == (night.calls is [first]
-      and first.fate == :open
-      and first.after_wave + 3 - night.waves_landed is 2 | 3
-      and not night.bay.offers(first.word))
-
-  call = night.open_call() else return false
-  night.calls.size == 1
-    and call.lapses_at() - night.waves_landed > 1
-    and not search.chains_spelling(night.bay, call.word).any(chain => night.bay.flaw(chain) is none)
 }
 
 pub fn with_pump_shut(bay: Bay, pump: Lane) -> Bay {

@@ -1,7 +1,7 @@
 // The town's call, or how it has just ended. This is apart from the readout, so that neither a
 // traced word nor a power cut can hide it.
+import ../rules/advice
 import ../rules/call { Call, answer_bonus, lapse_cost }
-import ../rules/steering
 import ../state/game
 
 pub view CallBoard() {
@@ -18,16 +18,19 @@ pub view CallBoard() {
 view Notice(call: Call) {
   caller = call.district.capitalized()
   word = call.word.upper_ascii()
-  waves_left = call.lapses_at() - game.night.waves_landed
+  waves_left = call.waves_left(game.night.waves_landed)
+  is_urgent = call.is_on_last_wave(game.night.waves_landed)
 
   match call.fate {
-    :open => <div class="notice" class.urgent={waves_left == 1}>
+    :open => <div class="notice" class.urgent={is_urgent}>
       <p>"{caller} calls for " <strong>{word}</strong> " " <b>"+{answer_bonus}"</b></p>
       <p class="detail">
         <span class="deadline">
-          "Lapses in {waves_left.with_noun("wave", "waves")}{if waves_left == 1 { "!" } else { "." }}"
+          "Lapses in {waves_left.with_noun("wave", "waves")}{if is_urgent { "!" } else { "." }}"
         </span>
-        if steering.is_advised(game.night) { " Shutting a pump can steer the missing letters in." }
+        if advice.suggests_steering(game.night) {
+          " Shutting a pump can steer the missing letters in."
+        }
       </p>
     </div>
     :answered(_) => <div class="notice answered">
