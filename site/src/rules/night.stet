@@ -1,5 +1,5 @@
-// One night's shift: the waves that are still to come, the words lifted, and the town's patience
-// and calls.
+// One night's shift, and the moves that play it out. Its parts have the scoring, the town's calls,
+// and the proof that every call can be answered.
 import ./bay { Bay, Flaw, without }
 import ./call { Call, Fate, answer_bonus, caller_after, lapse_cost }
 import ./grid { Cell, Lane, lane_count, lane_depth }
@@ -8,8 +8,9 @@ import ./steering
 import ./swarm { Swarm }
 import ./wave { landed }
 
+part night/scoring, night/calls, night/answerable
+
 pub const full_patience = 12
-pub const points_for_patience = 25
 pub const hints_a_night = 3
 
 pub type Patience = Int where 0 <= it <= full_patience
@@ -23,21 +24,6 @@ spec fn Move.lifts_from(self, lane: Int) -> Bool {
 }
 
 pub type Ending = dawn | blackout
-
-pub data Haul { word: Text, points: Int, is_golden: Bool }
-
-// Longer words are worth much more, and a golden jellyfish doubles a word.
-pub fn haul_of(jellies: [Jelly]) -> Haul {
-  require jellies.size <= lane_count * lane_depth
-  claim never panics
-  claim result.word.bytes == jellies.map(jelly => u8(jelly.letter))
-  claim result.is_golden == any jelly in jellies { jelly.is_golden }
-  claim result.points == jellies.size * (jellies.size - 2) * if result.is_golden { 20 } else { 10 }
-
-  is_golden = jellies.any(jelly => jelly.is_golden)
-  points = 10 * jellies.size * (jellies.size - 2)
-  Haul { word: spelling(jellies), points: if is_golden { 2 * points } else { points }, is_golden }
-}
 
 // Each letter after the fourth wins back some of the town's patience.
 pub fn goodwill(letters: Size) -> Size { max(letters - 4, 0) }
@@ -116,66 +102,8 @@ pub fn Night.ending(self) -> Ending? {
   if @patience == 0 { :blackout } else if @waves_landed >= @waves.size { :dawn } else { none }
 }
 
-pub fn Night.dawn_bonus(self) -> Int {
-  if @ending() == :dawn { @patience * points_for_patience } else { 0 }
-}
-
-pub fn Night.score(self) -> Int {
-  claim result
-    == @hauls.sum(haul => haul.points)
-      + if @waves_landed >= @waves.size { 25 * @patience } else { 0 }
-
-  @hauls.sum(haul => haul.points) + @dawn_bonus()
-}
-
-pub fn Night.open_call(self) -> read Call? {
-  latest = try @calls.last()
-  if latest.fate == :open { latest } else { none }
-}
-
-// The call that can still be answered, or else one that has ended since the last wave came in.
-pub fn Night.call_on_show(self) -> read Call? {
-  latest = try @calls.last()
-  is_news = match latest.fate {
-    :open => @ending() is none
-    :answered(after_wave) => after_wave == @waves_landed
-    :lapsed => latest.waves_left(@waves_landed) == 0
-  }
-
-  if is_news { latest } else { none }
-}
-
-pub fn Night.is_answer(self, word: Str) -> Bool { @open_call() is some(call) and call.word == word }
-
 // A copy to try one move on. It's spared the search for the call that would follow.
 pub fn Night.rehearsal(self) -> Night { Night { ..self, has_calls: false } }
-
-// What these jellyfish would bring in now.
-pub fn Night.haul_for(self, jellies: [Jelly]) -> Haul {
-  require jellies.size <= lane_count * lane_depth
-  claim never panics
-  claim result.word == haul_of(jellies).word and result.is_golden == haul_of(jellies).is_golden
-  claim result.points
-    == haul_of(jellies).points
-      + if @calls_for(jellies.map(jelly => u8(jelly.letter))) { 500 } else { 0 }
-
-  var haul = haul_of(jellies)
-  if @is_answer(haul.word) { haul.points += answer_bonus }
-  haul
-}
-
-spec fn Night.calls_for(self, letters: [u8]) -> Bool {
-  @calls.last() is some(call) and call.fate == :open and call.word.bytes == letters
-}
-
-pub spec fn Night.is_answered_by(self, move: Move) -> Bool {
-  move is :lift(cells) and @calls_for(@bay.letters_in(cells))
-}
-
-// Whether the next wave is the third since a call that's still open.
-spec fn Night.is_last_chance(self) -> Bool {
-  @calls.last() is some(call) and call.fate == :open and @waves_landed + 1 == call.after_wave + 3
-}
 
 // Returns false if the move isn't allowed.
 pub fn Night.play(edit self, move: Move) -> Bool {
@@ -327,47 +255,6 @@ pub fn Night.play(edit self, move: Move) -> Bool {
   true
 }
 
-// The calls, once the latest has ended this way.
-spec fn with_fate(calls: [Call], fate: Fate) -> [Call] {
-  latest = calls.last() else return []
-  calls[..calls.size - 1] + [Call { ..latest, fate }]
-}
-
-fn Night.answer_call(edit self, earned: Size) {
-  proved require @open_call() is not none
-
-  @patience = min(@patience + earned, full_patience)
-  @calls[@calls.size - 1].fate = :answered(@waves_landed)
-}
-
-// Whether the earlier calls are followed by the one that's due after this wave, if there is one.
-spec fn Night.has_made_due_call(self, earlier: [Call]) -> Bool {
-  opaque
-
-  is_due = @has_calls and @patience > 0 and @waves_landed + 1 < @waves.size
-  if is_due
-      and caller_after(@waves_landed) is some(district)
-      and steering.best_wish(@bay, @patience) is some(wish) {
-    @calls
-      == earlier + [Call { district, word: wish.word, pump: wish.pump, after_wave: @waves_landed }]
-  } else {
-    @calls == earlier
-  }
-}
-
-fn Night.make_due_call(edit self) {
-  proved require every is_shut in @bay.is_shut { not is_shut }
-  proved require if @waves_landed % 4 == 0 { @open_call() is none }
-  claim @has_made_due_call(old @calls)
-  claim identical(self, Night { ..old self, calls: @calls })
-
-  // The night has to outlast the wait that would bring the word.
-  if not @has_calls or @ending() is not none or @waves_landed + 1 >= @waves.size { return }
-  district = caller_after(@waves_landed) else return
-  wish = steering.best_wish(@bay, @patience) else return
-  @calls.push(Call { district, word: wish.word, pump: wish.pump, after_wave: @waves_landed })
-}
-
 // Whether the next wave has arrived, unless the night is over, behind any that are still drifting.
 spec fn Night.has_admitted_next_wave(self, had_arrived: Int, were_drifting: [Jelly]) -> Bool {
   opaque
@@ -403,11 +290,7 @@ fn Night.land_wave(edit self, earned: Size) {
   }
 
   var cost = dark_districts(@bay)
-  if @open_call() is some(call) and call.is_on_last_wave(@waves_landed) {
-    @calls[@calls.size - 1].fate = :lapsed
-    cost += lapse_cost
-  }
-
+  if @lapse_due_call() { cost += lapse_cost }
   @patience = (@patience + earned - cost).clamp(0, full_patience)
   @bay.surge()
   @bay.restart_pumps()
@@ -421,25 +304,4 @@ pub fn played(night: Night, move: Move) -> Night {
   var after = copy night
   _ = after.play(move)
   after
-}
-
-// Whatever move leads to a call, shutting its pump and waiting brings its word, with the call still
-// open and the night still going. Waiting alone doesn't.
-pub proof fn every_call_can_be_answered(before: Night, move: Move, call: Call) {
-  spec night = played(before, move)
-  spec shut = played(night, :switch_pump(call.pump))
-  spec steered = played(shut, :wait)
-
-  require night.calls.size > before.calls.size and night.calls.last() == call
-
-  claim steered.ending() is none and steered.bay.offers(call.word) and steered.is_answer(call.word)
-  claim not night.bay.offers(call.word) and not played(night, :wait).bay.offers(call.word)
-
-  prove steering.qualifies(night.bay, night.patience, call.word, call.pump)
-  bay.same_piles_offer_the_same(played(night, :wait).bay, steering.after_wave(night.bay), call.word)
-  bay.same_piles_offer_the_same(
-    steered.bay,
-    steering.after_wave(steering.with_pump_shut(night.bay, call.pump)),
-    call.word,
-  )
 }
