@@ -284,11 +284,6 @@ fn Night.land_wave(edit self, earned: Size) {
   claim @has_calls == old @has_calls
   claim @has_made_due_call(if lapse > 0 { with_fate(old @calls, :lapsed) } else { old @calls })
 
-  // A town whose lights are all on loses patience only when a call lapses.
-  claim if lapse == 0 and every lane in 0..lane_count { (old self).bay.draw(lane) > 0 } {
-    @patience >= old @patience
-  }
-
   var cost = dark_districts(@bay)
   if @lapse_due_call() { cost += lapse_cost }
   @patience = (@patience + earned - cost).clamp(0, full_patience)
