@@ -1,7 +1,7 @@
 // Decides which chain is best. A hint and a typed word follow one rule: keep the lights on, and
 // then score most. `best_of` carries it out, and `is_as_good` states it for the claims.
 import ./forecast { Forecast }
-import ./grid { lane_count }
+import ./grid { lane_count, lane_depth }
 import ./night { Night, played }
 import ./search { Chain }
 
@@ -48,6 +48,10 @@ fn best_of(night: Night, chains: [Chain]) -> Chain? {
     result == first
   }
 
+  prove every chain in chains { chain.size <= lane_count * lane_depth } by {
+    grid.a_chain_fits_the_grid(chain)
+  }
+
   // A forecast plays a whole move, so they're only made as far down the ranking as is needed.
   ranked = chains.sorted_by(chain => -score_of(night, chain))
   for i, chain in ranked {
@@ -60,10 +64,8 @@ fn best_of(night: Night, chains: [Chain]) -> Chain? {
 }
 
 fn score_of(night: Night, chain: Chain) -> Int {
-  proved require night.bay.can_lift(chain)
-  claim result == points_for(night, chain)
+  claim if night.bay.can_lift(chain) { result == points_for(night, chain) }
 
-  proof grid.a_chain_fits_the_grid(chain)
   night.haul_for(night.bay.jellies_at(chain)).points
 }
 
