@@ -1,5 +1,6 @@
 // Turns a pointer's presses and moves into a chain. A drag lifts its word when it's let go. Taps
-// build one up, and tapping its last letter again lifts it.
+// build one up, and tapping its last letter again lifts it. That lifts a hint too, but any other
+// press on a hint, or a drag from its last letter, begins a new chain.
 import ../picture/layout { Point, center_of }
 import ../rules/grid { Cell }
 import ../rules/search
@@ -13,15 +14,20 @@ const press_reach = 34.0
 const drag_reach = 23.0
 const drag_step = 8.0
 
-// `chain` is what was traced after this pointer's last press or move.
-data Gesture {
-  pointer: Int,
-  at: Point,
-  chain: List<Cell>,
-  began_on_last: Bool,
-  began_on_hint: Bool,
-  has_dragged: Bool = false,
-}
+// What a press has become so far, which decides what letting go will do.
+type Phase =
+  // It has pressed a jellyfish, and done nothing since.
+  | press
+  // It came down on the last jellyfish of the player's own chain.
+  | tap_on_last
+  // It came down on a hint's last jellyfish, and hasn't left it. The hint is still traced.
+  | tap_on_hint_end(Cell)
+  // It has changed the chain by moving.
+  | drag
+
+// A pointer that's down. `last_traced` is the chain as its last press or move left it. That and
+// `began_on_hint` are only there to tell when it has been overtaken.
+data Gesture { pointer: Int, at: Point, phase: Phase, last_traced: List<Cell>, began_on_hint: Bool }
 
 var gesture: Gesture? = none
 
@@ -40,67 +46,74 @@ pub fn begin(pointer: Int, point: Point) {
     return
   }
 
-  (began_on_last, began_on_hint) = (selection.cells.last() == cell, copy selection.is_hint)
-
-  // A tap on a hint's last jellyfish lifts it, so that press waits until it turns out to be a drag.
-  if not (began_on_hint and began_on_last) { selection.press(cell) }
-  @gesture = Gesture { pointer, at: point, chain: selection.cells, began_on_last, began_on_hint }
+  (phase, began_on_hint) = (first_phase(cell), copy selection.is_hint)
+  if phase is not :tap_on_hint_end(_) { selection.press(cell) }
+  @gesture = Gesture { pointer, at: point, phase, last_traced: selection.cells, began_on_hint }
 }
 
-// A quick drag is reported in long jumps, so this walks along each one.
+fn first_phase(pressed: Cell) -> Phase {
+  if selection.cells.last() != pressed { return :press }
+  if selection.is_hint { :tap_on_hint_end(pressed) } else { :tap_on_last }
+}
+
 pub fn move(pointer: Int, point: Point) {
+  forget_if_overtaken()
   var held = gesture_of(pointer) else return
-  if held.began_on_hint and held.began_on_last and held.chain.last() is some(pressed) {
+  if held.phase is :tap_on_hint_end(pressed) {
     if center_of(pressed).distance_to(point) <= press_reach { return }
+
+    // It wasn't a tap after all, so it begins a new chain where it came down.
     selection.clear()
     selection.press(pressed)
-    held.began_on_last = false
+    held.phase = :press
   }
 
   before = copy selection.cells
-  steps = (held.at.distance_to(point) / drag_step).ceil().to_int_clamped(1, 500)
-  for step in 1..=steps {
-    passed = held.at.toward(point, F64(step) / F64(steps))
-    if cell_near(passed, drag_reach) is some(cell) { selection.slide_to(cell) }
-  }
+  slide(held.at, point)
+  if selection.cells != before { held.phase = :drag }
+  @gesture = Gesture { ..held, at: point, last_traced: selection.cells }
+}
 
-  @gesture = Gesture {
-    ..held,
-    at: point,
-    chain: selection.cells,
-    has_dragged: held.has_dragged or selection.cells != before,
+// A quick drag is reported in long jumps, so this walks along each one.
+fn slide(from: Point, to: Point) {
+  steps = (from.distance_to(to) / drag_step).ceil().to_int_clamped(1, 500)
+  for step in 1..=steps {
+    passed = from.toward(to, F64(step) / F64(steps))
+    if cell_near(passed, drag_reach) is some(cell) { selection.slide_to(cell) }
   }
 }
 
 pub fn end(pointer: Int) {
+  forget_if_overtaken()
   held = gesture_of(pointer) else return
-  @gesture = none
-  if held.has_dragged {
+  forget()
+  match held.phase {
+    :press => {}
+    :tap_on_last if selection.cells.size < words.shortest => selection.drop_last()
     // Dragging back to the first letter is the way to change your mind.
-    if selection.cells.size == 1 { selection.clear() } else { selection.lift() }
-  } else if held.began_on_last {
-    if selection.cells.size < words.shortest { selection.drop_last() } else { selection.lift() }
+    :drag if selection.cells.size == 1 => selection.clear()
+    :tap_on_last | :tap_on_hint_end(_) | :drag => selection.lift()
   }
 }
 
 pub fn cancel(pointer: Int) {
+  forget_if_overtaken()
   if gesture_of(pointer) is none { return }
-  @gesture = none
+  forget()
   selection.clear()
+}
+
+fn gesture_of(pointer: Int) -> Gesture? {
+  held = try @gesture
+  if held.pointer == pointer { held } else { none }
 }
 
 // A pointer that's still down does nothing more until it's pressed again.
 pub fn forget() { @gesture = none }
 
-fn gesture_of(pointer: Int) -> Gesture? {
-  forget_if_overtaken()
-  held = try @gesture
-  if held.pointer == pointer { held } else { none }
-}
-
 // A hint that comes during a drag, or a key during one that began on a hint, can trace jellyfish
 // that the drag never passed. Letting go mustn't lift those.
 fn forget_if_overtaken() {
   held = @gesture else return
-  if (held.began_on_hint or selection.is_hint) and selection.cells != held.chain { forget() }
+  if (held.began_on_hint or selection.is_hint) and selection.cells != held.last_traced { forget() }
 }
