@@ -1,6 +1,7 @@
 // Playing from the keyboard. Letters spell a word, digits switch the pumps, and the rest are here.
 import widgets/shortcuts { Command, Listener }
 import ../rules/grid { Lane }
+import ./clicks
 import ./game
 import ./selection
 
@@ -53,3 +54,8 @@ fn run(key: Key) {
 
 // With the focus on the bay, Enter lifts the word, and doesn't press the last button again.
 pub fn focus_bay() { Window.focus("bay") }
+
+// Someone who works a button by its keys keeps their place, and can press it again.
+pub fn focus_bay_unless_keyed(click: PointerEvent) {
+  if clicks.is_by_pointer(click) { focus_bay() }
+}

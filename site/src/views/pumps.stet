@@ -22,7 +22,7 @@ pub view Pumps(layout: Layout) {
         style.height="{78.0 * layout.scale()}px"
         on.click={
           selection.switch_pump(lane)
-          if event.click_count > 0 { keys.focus_bay() }
+          keys.focus_bay_unless_keyed(event)
         }
       ></button>
     }

@@ -1,13 +1,12 @@
 // The strip below the picture: the word so far, and the buttons that move the night on.
 import icons { Icon }
+import ../state/clicks { ClickFilter }
 import ../state/game
 import ../state/keys
 import ../state/selection
 import ../state/sheets
 import ../state/storm
 import ./readout { Readout }
-
-const double_click_ms = 500.0
 
 pub view WordBar() {
   if game.is_over { <Aftermath/> } else { <Controls/> }
@@ -26,17 +25,6 @@ view Aftermath() {
 }
 
 view Controls() {
-  // When the last click or tap on "Let it in" that counted was made.
-  var counted_at: F64? = none
-
-  // This goes by when the click was made, since a wave that brings a call can keep the page busy.
-  fn click_to_wait(time_stamp: F64) {
-    keys.focus_bay()
-    if @counted_at is some(earlier) and time_stamp - earlier <= double_click_ms { return }
-    @counted_at = time_stamp
-    selection.let_wave_in()
-  }
-
   <div class="word-bar">
     if storm.countdown is some(countdown) {
       <div class="fuse" style.width="{100.0 * countdown.fraction}%"></div>
@@ -52,28 +40,31 @@ view Controls() {
       <Icon name={icons.lightbulb}/>
       "Hint ×{game.night.hints_left}"
     </button>
-    <button
-      class="wait"
-      aria-label="Let it in"
-      on.click={
-        if event.click_count > 0 {
-          click_to_wait(event.time_stamp)
-        } else {
-          selection.let_wave_in()
-        }
-      }
-    >
-      <Icon name={icons.waves}/>
-      if storm.countdown is some(countdown) {
-        <span class="seconds">"{countdown.seconds} s"</span>
-      } else {
-        "Let it in"
-      }
-    </button>
+    <WaitButton/>
     <Readout/>
     <button class="primary lift" disabled={selection.haul is none} on.click={selection.lift()}>
       <Icon name={icons.arrow_up_from_line}/>
       "Lift"
     </button>
   </div>
+}
+
+view WaitButton() {
+  var filter = ClickFilter()
+
+  <button
+    class="wait"
+    aria-label="Let it in"
+    on.click={
+      keys.focus_bay_unless_keyed(event)
+      if @filter.admit(event) { selection.let_wave_in() }
+    }
+  >
+    <Icon name={icons.waves}/>
+    if storm.countdown is some(countdown) {
+      <span class="seconds">"{countdown.seconds} s"</span>
+    } else {
+      "Let it in"
+    }
+  </button>
 }
