@@ -9,13 +9,14 @@ import ./motion { Motion }
 import ../rules/bay { Bay }
 import ../rules/grid { Lane, lane_count, lane_depth }
 
-table Signal | light: Int {
-  running    | 0x6fe3ff
-  shut       | 0xffb84a
-  blocked    | 0xff6b5e
+// What the light on a pump and its screen shows.
+table PumpLight | hue: Int {
+  running       | 0x6fe3ff
+  shut          | 0xffb84a
+  blocked       | 0xff6b5e
 }
 
-fn signal_of(bay: Bay, lane: Lane) -> Signal {
+fn light_of(bay: Bay, lane: Lane) -> PumpLight {
   // Every switch of a pump shows, and only a screen that draws water looks as if it does.
   claim (result == :shut) == bay.is_shut[lane]
   claim (result == :running) == (bay.draw(lane) > 0)
@@ -26,10 +27,10 @@ fn signal_of(bay: Bay, lane: Lane) -> Signal {
 pub fn draw(pen: Pen, layout: Layout, bay: Bay, motion: Motion) {
   draw_wall(pen, layout.half_width())
   for lane in 0..lane_count {
-    signal = signal_of(bay, lane)
+    light = light_of(bay, lane)
     draw_limit(pen, lane, bay.piles[lane].size)
-    draw_screen(pen, lane, signal)
-    draw_pump(pen, lane, signal, motion.turns[lane])
+    draw_screen(pen, lane, light)
+    draw_pump(pen, lane, light, motion.turns[lane])
   }
 }
 
@@ -60,8 +61,8 @@ fn draw_window(pen: Pen, x: F64) {
 fn draw_limit(pen: Pen, lane: Lane, stuck: Int) {
   y = place_in(lane, lane_depth - 1).y - 36.0
   fill = match lane_depth - stuck {
-    0 => color(Signal.blocked.light).css()
-    1 => color(Signal.shut.light).css(0.75)
+    0 => color(PumpLight.blocked.hue).css()
+    1 => color(PumpLight.shut.hue).css(0.75)
     else => color(0xbcd8ff).css(0.22)
   }
 
@@ -71,21 +72,21 @@ fn draw_limit(pen: Pen, lane: Lane, stuck: Int) {
   }
 }
 
-fn draw_screen(pen: Pen, lane: Lane, signal: Signal) {
+fn draw_screen(pen: Pen, lane: Lane, light: PumpLight) {
   (left, top) = (lane_x(lane) - lane_width / 2.0, screen_y(lane) + 2.0)
   pen.fill_style = "#2a3b55"
   pen.fill_rect(left, top, lane_width, 12.0 - top)
   pen.fill_style = "#0a1526"
   pen.fill_rect(lane_x(lane) - 8.0, top, 16, pump_y - top)
   pen.fill_rect(left + 3.0, top, lane_width - 6.0, 14)
-  pen.fill_style = color(signal.light).css(0.25)
-  if signal == :running {
+  pen.fill_style = color(light.hue).css(0.25)
+  if light == :running {
     pen.fill_rect(lane_x(lane) - 4.0, top + 14.0, 8, pump_y - top - 14.0)
   }
 
-  pen.fill_style = color(signal.light).css()
+  pen.fill_style = color(light.hue).css()
   pen.fill_rect(left + 3.0, top, lane_width - 6.0, 2)
-  if signal == :shut { draw_shutter(pen, left, top) } else { draw_bars(pen, left, top) }
+  if light == :shut { draw_shutter(pen, left, top) } else { draw_bars(pen, left, top) }
 }
 
 fn draw_bars(pen: Pen, left: F64, top: F64) {
@@ -99,14 +100,14 @@ fn draw_shutter(pen: Pen, left: F64, top: F64) {
   }
 }
 
-fn draw_pump(pen: Pen, lane: Lane, signal: Signal, turns: F64) {
+fn draw_pump(pen: Pen, lane: Lane, light: PumpLight, turns: F64) {
   center = Point { x: lane_x(lane), y: pump_y }
-  light = color(signal.light)
-  glow(pen, center, 32.0, light, 0.35)
+  tint = color(light.hue)
+  glow(pen, center, 32.0, tint, 0.35)
   disc(pen, center, 21.0, "#0a1526")
-  outline(pen, light.css(), 2.5)
+  outline(pen, tint.css(), 2.5)
 
-  pen.fill_style = light.css(if signal == :running { 0.85 } else { 0.3 })
+  pen.fill_style = tint.css(if light == :running { 0.85 } else { 0.3 })
   for blade in 0..4 {
     angle = tau * (turns + F64(blade) / 4.0)
     pen.begin_path()
@@ -123,11 +124,11 @@ fn draw_pump(pen: Pen, lane: Lane, signal: Signal, turns: F64) {
   }
 
   disc(pen, center, 3.5, "#dff6ff")
-  label = match signal {
+  label = match light {
     :running => "{lane + 1}"
     :shut => "SHUT"
     :blocked => "FULL"
   }
 
-  write(pen, label, Point { x: center.x, y: pump_y + 37.0 }, 14, light.css())
+  write(pen, label, Point { x: center.x, y: pump_y + 37.0 }, 14, tint.css())
 }
