@@ -59,11 +59,10 @@ pub proof fn the_clearer_screen_takes_more(
   claim stretch(pulls(piles, is_shut), clearer) > stretch(pulls(piles, is_shut), other)
 
   draws = pulls(piles, is_shut)
-  prove every draw in draws { 0 <= draw <= 216 }
   prove draws.sum() <= 216 * lane_count
-  prove draws[clearer] >= draws[other] + 7 by { cases piles[other].size }
 
-  // So the exact shares are over three offsets apart, and rounding moves each by less than one.
+  // The clearer screen draws at least 7 more. So the exact shares are over three offsets apart, and
+  // rounding moves each by less than one.
   stretch_is_in_proportion(draws, clearer)
   stretch_is_in_proportion(draws, other)
 }

@@ -62,6 +62,5 @@ proof fn new_leads_grow_from_old(survey: Survey, later: Bay, starts: [Chain], le
     chains_outlast_a_wave(survey.bay, later, lead[..first_new])
     prove is_lead(survey.bay, lead[..first_new])
     prove grows_from(later, lead[..first_new + 1], survey.leads)
-    prove starts.any(start => start == lead[..first_new + 1])
   }
 }
