@@ -1,7 +1,11 @@
 import test_tabs { BoundingBox, BrowserTab, css, wait }
 import ./picture/layout { Point, drift_y, jelly_width }
-import ./playing { canvas, drag, face, layout_of, open_at, open_game, painted, readout }
+import ./playing {
+  call_board, canvas, drag, face, figures, layout_of, open_at, open_game, painted, patience,
+  readout, save_text, score, type_keys,
+}
 import ./rules/sample_nights { ground_called, without_calls }
+import ./rules/shift { Shift }
 
 with test_tabs
 
@@ -18,6 +22,24 @@ test "the night goes on after a reload" {
   drag(tab, face)
   tab.reload()
   expect readout(tab) == "FACE lifted for 80."
+}
+
+test "the example in README.md plays as it's written" {
+  set_time_limit(2m)
+  tab = open_at(Shift(:spring, 1))
+  save_text(tab, `{"tide":"neap","seed":20270301,"has_calls":true}`, is_heard: false)
+  tab.reload()
+  type_keys(tab, "face")
+  expect readout(tab) == "FACE +80"
+  type_keys(tab, "<enter> insides <enter> leaned <enter> moths <enter>")
+  expect score(tab) == "970" and call_board(tab)[0] == "The Fish Market calls for GROUND +500"
+  type_keys(tab, "2")
+  expect patience(tab) == "12 → 11"
+  tab.click("Let it in")
+  type_keys(tab, "ground")
+  expect readout(tab) == "GROUND +740"
+  tab.press("enter")
+  expect figures(tab) == ["19 waves left", "12 of 12", "1,710"]
 }
 
 const warning = "Your changes couldn't be saved on this device."
